@@ -1,0 +1,15 @@
+# Notes
+
+## Open questions
+- **What does a real controller's log look like?** SPEC.md gives no format, so README.md defines one. It speaks both of one pointing record and of "the commanded and actual records". Here one line holds both states, so they always have the same time.
+- **Should an azimuth error wrap at north?** SPEC.md asks for the componentwise difference, and on a mount with a cable wrap, 0° and 360° are different places. So it doesn't: commanded 359.99° and actual 0.01° give -359.98°.
+- **Does a phrase that lost an overlap still hide a shorter one?** Here it doesn't. If A overlaps B and B overlaps C, each longer than the next, and C is clear of A, then A and C are both reported. Dropping C could lose a real fault.
+- **May a phrase match part of a word?** Here it may not, or "panel drive fault" would be reported as "el drive fault". The price is that "drive faulted" needs its own row in the table.
+
+## Rules that must always hold
+1. No fault is lost or listed twice. Each is either tied to a pointing record or listed as unanchored.
+2. Where fault phrases overlap, only the longest is reported.
+3. A fault is tied to the latest pointing record at or before its time, and never to one more than two seconds older.
+4. A fault is unanchored only if it has no such record.
+5. Each pointing error is actual minus commanded, component by component.
+6. A line that can't be read is never passed over in silence.
