@@ -1,0 +1,60 @@
+// The engineer's table of fault phrases.
+import csv
+
+pub data Phrase { code: Text, severity: Text, text: Text }
+
+Phrase is csv.Csv { text as "phrase" }
+
+pub type TableError =
+  | not_csv(message: Text)
+  | blank_cell(line: Int, column: Text)
+  | repeated_phrase(line: Int, first_line: Int)
+  | no_phrases
+
+pub fn TableError.message(self) -> Text {
+  match self {
+    :not_csv(message) => message
+    :blank_cell(line, column) => "line {line}: the {column} is blank"
+    :repeated_phrase(line, first_line) => "line {line}: this phrase is already on line {first_line}"
+    :no_phrases => "the table has no phrases"
+  }
+}
+
+// Returns the words of the text with one space between them.
+fn single_spaced(text: Str) -> Text { text.words().list().join(" ") }
+
+// Reads CSV whose header names the columns code, severity and phrase.
+pub fn read_table(text: Str) -> List<Phrase> {
+  var phrases = List<Phrase>(), first_lines = Map<Text, Int>()
+  for (line, row) in read_rows(text) {
+    if row.code.is_blank() { fail TableError.blank_cell(line, "code") }
+    if row.severity.is_blank() { fail TableError.blank_cell(line, "severity") }
+    if row.text.is_blank() { fail TableError.blank_cell(line, "phrase") }
+
+    // A search can't tell two phrases apart by their case or spacing.
+    phrase = Phrase { ..row, text: single_spaced(row.text) }
+    first_line = first_lines.get_or_insert(phrase.text.lower_ascii(), line)
+    if first_line != line { fail TableError.repeated_phrase(line, first_line) }
+    phrases.push(phrase)
+  }
+
+  // An empty table would make any night look clean.
+  if phrases.is_empty() { fail TableError.no_phrases }
+  phrases
+}
+
+// Returns each row with the number of its line.
+fn read_rows(text: Str) -> List<(Int, Phrase)> {
+  var rows = List<(Int, Phrase)>()
+  {
+    var reader = csv.named_reader(text, ',')
+    reader.rename_columns(name => name.trim().lower_ascii())
+    while reader.next() {
+      rows.push((reader.line, reader.decode<Phrase>(csv.RecordOptions { trim_cells: true })))
+    }
+  } catch e {
+    fail TableError.not_csv("{e}")
+  }
+
+  rows
+}

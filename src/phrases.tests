@@ -1,0 +1,33 @@
+const header = "code,severity,phrase\n"
+
+test "a table gives each phrase a code and a severity" {
+  expect read_table("{header}D1,minor,drive fault\nD2,major,\"stow, then halt\"\n") == [
+    Phrase { code: "D1", severity: "minor", text: "drive fault" },
+    Phrase { code: "D2", severity: "major", text: "stow, then halt" },
+  ]
+}
+
+test "a spreadsheet's table may have other columns, in any order" {
+  expect read_table("\u{feff}Phrase, Remedy, Severity, Code\r\n Drive  fault , reset, 2, 007\r\n")
+    == [Phrase { code: "007", severity: "2", text: "Drive fault" }]
+}
+
+test "a blank cell is refused" {
+  expect read_table("{header} ,minor,drive fault") fails :blank_cell(2, "code")
+  expect read_table("{header}D1,,drive fault") fails :blank_cell(2, "severity")
+  expect read_table("{header}\nD1,minor, ") fails :blank_cell(3, "phrase")
+}
+
+test "a phrase can't be given twice, even in another case or spacing" {
+  expect read_table("{header}D1,minor,drive fault\nD2,major,DRIVE  fault") fails :repeated_phrase(
+    3,
+    2,
+  )
+}
+
+test "a table with no phrases is refused" { expect read_table(each("", header)) fails :no_phrases }
+
+test "a malformed table is refused" {
+  text = each("{header}D1,minor", "{header}D1,minor,stow, then halt", "code,phrase\nD1,drive fault")
+  expect read_table(text) fails :not_csv(_)
+}
