@@ -21,7 +21,7 @@ pub fn TableError.message(self) -> Text {
 }
 
 // Returns the words of the text with one space between them.
-fn single_spaced(text: Str) -> Text { text.words().list().join(" ") }
+pub fn single_spaced(text: Str) -> Text { text.words().list().join(" ") }
 
 // Reads CSV whose header names the columns code, severity and phrase.
 pub fn read_table(text: Str) -> List<Phrase> {

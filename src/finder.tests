@@ -1,0 +1,44 @@
+const drive_faults: List<Text> = [
+  "drive fault",
+  "az drive fault",
+  "el drive fault",
+  "az drive fault latched",
+]
+
+fn found(texts: [Text], event: Str) -> List<Text> {
+  rows = texts.map(text => Phrase { code: "C", severity: "minor", text })
+  finder = Finder.of(rows) else panic("the table is small")
+  finder.find(event).map(index => texts[index])
+}
+
+test "only the longest of nested phrases is found" {
+  expect found(drive_faults, "ACU: az drive fault latched") == ["az drive fault latched"]
+  expect found(drive_faults, "ACU: az drive fault cleared") == ["az drive fault"]
+  expect found(drive_faults, "drive fault") == ["drive fault"]
+  expect found(drive_faults, each("", "all is well")).is_empty()
+}
+
+test "a longer phrase wins over one that starts before it" {
+  expect found(["az drive", "drive fault latched"], "az drive fault latched")
+    == ["drive fault latched"]
+}
+
+test "every fault in a line is found, even a repeated one" {
+  expect found(drive_faults, "drive fault,el drive fault,drive fault")
+    == ["drive fault", "el drive fault", "drive fault"]
+}
+
+test "case and spacing don't matter" {
+  expect found(drive_faults, "AZ  Drive\tFAULT") == ["az drive fault"]
+}
+
+test "a phrase isn't found in part of a word, and hides nothing there" {
+  expect found(drive_faults, "panel drive fault") == ["drive fault"]
+  expect found(drive_faults, "az drive fault latchedx") == ["az drive fault"]
+  expect found(["fault", "E10"], "default E101").is_empty()
+  expect found(["fault", "[E10]"], "ACU_fault[E10]x") == ["fault", "[E10]"]
+}
+
+test "length is counted in characters" {
+  expect found(["°°° x", "x abcd"], "°°° x abcd") == ["x abcd"]
+}
