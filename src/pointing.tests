@@ -1,0 +1,36 @@
+fn parsed(text: Str) -> Record? { parse_record(1, Moment.epoch(), text) }
+
+test "a record holds the commanded state and then the actual one" {
+  record = parsed("POINT cmd 180 45.5 -0.25 1e-3\tact  181 +46 0 .5") else panic("it's a record")
+  expect record.commanded
+    == State { azimuth: 180, elevation: 45.5, azimuth_rate: -0.25, elevation_rate: 0.001 }
+  expect record.actual
+    == State { azimuth: 181, elevation: 46, azimuth_rate: 0, elevation_rate: 0.5 }
+}
+
+test "the error is actual minus commanded" {
+  expect parsed("POINT cmd 180 45 0.5 0.25 act 181 43 0.75 -0.25")?.error()
+    == State { azimuth: 1, elevation: -2, azimuth_rate: 0.25, elevation_rate: -0.5 }
+}
+
+test "an azimuth error doesn't wrap at north" {
+  expect parsed("POINT cmd 359.5 0 0 0 act 0.5 0 0 0")?.error().azimuth == -359.0
+}
+
+test "a damaged record is recognized, but not read" {
+  text = each(
+    "POINT",
+    "POINT cmd 1 2 3 4 act 1 2 3",
+    "POINT cmd 1 2 3 4 act 1 2 3 4 5",
+    "POINT act 1 2 3 4 cmd 1 2 3 4",
+    "POINT cmd 1 2 3 4 act 1 nan 3 4",
+    "POINT cmd 1 2 inf 4 act 1 2 3 4",
+    "POINT cmd 1e308 2 3 4 act -1e308 2 3 4",
+  )
+  expect is_record(text)
+  expect parsed(text) is none
+}
+
+test "other text isn't a record" {
+  expect not is_record(each("", "POINTING lost", "point source", "set POINT"))
+}
