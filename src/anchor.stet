@@ -1,0 +1,73 @@
+// Ties each fault to the pointing record just before it.
+import ./pointing { Record }
+
+pub const max_age = 2s
+
+pub data Fault {
+  line: Int,
+  time: Moment?,  // none if its line has no time that can be read
+  phrase: Size,   // the phrase's index in the table
+}
+
+pub data Anchored { fault: Fault, record: Record }
+
+// Both lists are in order of time, and then in the order given. Faults with no time come last.
+pub data Findings { anchored: List<Anchored>, unanchored: List<Fault> }
+
+// The claims spell out the two seconds, so that a slip in `max_age` can't change them too.
+spec fn is_recent(record: Record, fault: Fault) -> Bool {
+  fault.time is some(time) and record.time <= time and time - record.time <= 2s
+}
+
+spec fn is_anchor(record: Record, fault: Fault, records: [Record]) -> Bool {
+  is_recent(record, fault)
+    and (any logged in records { identical(logged, record) })
+    and every other in records {
+      if is_recent(other, fault) { other.time <= record.time }
+    }
+}
+
+// Neither list has to be in order of time.
+pub fn tie(faults: [Fault], records: [Record]) -> Findings {
+  // No fault is lost or listed twice.
+  claim every fault: Fault {
+    result.anchored.count(tied => tied.fault == fault)
+        + result.unanchored.count(loose => loose == fault)
+      == faults.count(found => found == fault)
+  }
+
+  claim every tied in result.anchored { is_anchor(tied.record, tied.fault, records) }
+  claim every fault in result.unanchored {
+    every record in records { not is_recent(record, fault) }
+  }
+
+  track = records.sorted_by(record => record.time)
+  var anchored = List<Anchored>(), unanchored = List<Fault>()
+  in_order = faults.sorted_by(fault => (fault.time is none, fault.time else Moment.epoch()))
+  for done, fault in in_order {
+    invariant every one: Fault {
+      anchored.count(tied => tied.fault == one) + unanchored.count(loose => loose == one)
+        == in_order[..done].count(found => found == one)
+    }
+
+    match find_anchor(track, fault) {
+      some(at) => anchored.push(Anchored { fault, record: track[at] })
+      none => unanchored.push(fault)
+    }
+  }
+
+  Findings { anchored, unanchored }
+}
+
+// Returns the anchor's index. Of several records with the same time, it chooses the last.
+fn find_anchor(track: [Record], fault: Fault) -> Int? {
+  proved require track.sorted((a, b) => a.time < b.time)
+  claim match result {
+    some(at) => 0 <= at < track.size and is_anchor(track[at], fault, track)
+    none => every record in track { not is_recent(record, fault) }
+  }
+
+  time = try fault.time
+  latest = track.partition_point(record => record.time <= time) - 1
+  if latest >= 0 and time - track[latest].time <= max_age { latest } else { none }
+}
