@@ -16,8 +16,11 @@ pub fn Record.error(self) -> State {
   @actual - @commanded
 }
 
-// Tells whether a line's text after its time is meant as a pointing record, even a damaged one.
-pub fn is_record(text: Str) -> Bool { text.words().first() == "POINT" }
+// Tells whether a line's text after its time is meant as a pointing record, even a damaged one
+// or one that ran into the line before it.
+pub fn is_record(text: Str) -> Bool {
+  text.words().first() == "POINT" or text.contains("POINT cmd")
+}
 
 // Reads "POINT cmd AZ EL AZ_RATE EL_RATE act AZ EL AZ_RATE EL_RATE".
 pub fn parse_record(line: Int, time: Moment, text: Str) -> Record? {

@@ -20,6 +20,7 @@ test "an azimuth error doesn't wrap at north" {
 test "a damaged record is recognized, but not read" {
   text = each(
     "POINT",
+    "ACU: stow pi2027-01-06T23:00:00Z POINT cmd 1 2 3 4 act 1 2 3 4",
     "POINT cmd 1 2 3 4 act 1 2 3",
     "POINT cmd 1 2 3 4 act 1 2 3 4 5",
     "POINT act 1 2 3 4 cmd 1 2 3 4",
