@@ -1,0 +1,37 @@
+#!/bin/sh
+# Runs the built program on a whole night, and on one very long line.
+set -eux
+
+awk 'BEGIN {
+  print "code,severity,phrase"
+  for (n = 0; n < 5000; n++) {
+    print "A" n ",minor,unit " n " fault"
+    print "B" n ",major,unit " n " fault latched"
+  }
+}' > phrases.csv
+
+# Twelve hours at 20 lines a second, newest first. Every tenth line is a fault, and the last 10
+# seconds of each minute have no pointing records. That leaves 17 faults a minute unanchored: those
+# from :52.0 to :59.5, and the one at :00.0.
+awk 'BEGIN {
+  for (n = 12 * 3600 * 20 - 1; n >= 0; n--) {
+    printf "2027-01-06T%02d:%02d:%02d.%03dZ ", n / 72000, n / 1200 % 60, n / 20 % 60, n % 20 * 50
+    if (n % 10 == 0) print "ACU: unit " n % 5000 " fault latched"
+    else if (n % 1200 >= 1000) print "ACU: waiting"
+    else print "POINT cmd 181.25 45.1 0.015 -0.002 act 181.238 45.101 0.0031 -0.0021"
+  }
+}' > night.log
+
+"$PROGRAM" phrases.csv night.log > out
+[ "$(head -n 1 out)" = '864,000 lines (0 damaged), 648,000 pointing records, 86,400 faults (12,240 unanchored)' ]
+[ "$(grep -c ' major ' out)" = 86400 ]
+[ "$(grep -c -e '-0.0120  *0.0010  *-0.011900  *-0.000100$' out)" = 74160 ]
+
+awk 'BEGIN {
+  printf "2027-01-06T00:00:00Z"
+  for (n = 0; n < 300000; n++) printf " unit 7 fault latched"
+}' > line.log
+
+"$PROGRAM" phrases.csv line.log > out
+[ "$(grep -c ' B7 ' out)" = 300000 ]
+[ "$(head -n 1 out)" = '1 line (0 damaged), 0 pointing records, 300,000 faults (300,000 unanchored)' ]
