@@ -13,3 +13,16 @@
 4. A fault is unanchored only if it has no such record.
 5. Each pointing error is actual minus commanded, component by component.
 6. A line that can't be read is never passed over in silence.
+
+## Other rules
+- Of two overlapping phrases with the same number of characters, the one that starts first is reported.
+- A word is a run of ASCII letters and digits, so "ACU_fault" has the word "fault".
+- A phrase that appears twice in a line is two faults.
+- A table is refused if it has no phrases, a blank code, severity or phrase, or the same phrase twice. Phrases may share a code.
+- Of several pointing records with the same time, the last in the log is used. A record with the fault's own time counts even if it comes after the fault in the log.
+- Faults with the same time keep the log's order, and those with no time come last.
+- Times are read to the microsecond, and finer digits are dropped. A leap second is read as the second after it.
+- A line is taken for a pointing record if its first word after the time is `POINT`, or if it contains `POINT cmd`. If it's malformed it anchors nothing, so a fault may be tied to an earlier record that's still recent enough.
+- A record's numbers and their differences have to be finite, and have no other limits.
+- Blank lines are skipped. Bytes in the log that aren't UTF-8 don't stop a line from being searched.
+- Angles are printed to 4 decimal places, rates to 6 and ages to 3.
