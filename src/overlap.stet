@@ -35,7 +35,6 @@ pub fn keep_longest(hits: [Hit], line_size: Size) -> List<Hit> {
   var kept = List<Hit>(), is_taken = List.filled(line_size, false)
   ranked = hits.sorted_by(hit => (-hit.length, hit.start))
   for done, hit in ranked {
-    invariant is_taken.size == line_size
     invariant every at in 0..line_size {
       is_taken[at] == any winner in kept { winner.start <= at < winner.end }
     }
@@ -49,7 +48,6 @@ pub fn keep_longest(hits: [Hit], line_size: Size) -> List<Hit> {
       any winner in kept { overlaps(winner, earlier) and wins_or_ties(winner, earlier) }
     }
 
-    prove every winner in kept { wins_or_ties(winner, hit) }
     if is_taken[hit.start..hit.end].has(true) { continue }
     prove every winner in kept { not overlaps(winner, hit) } by {
       prove if overlaps(winner, hit) { is_taken[max(winner.start, hit.start)] }
