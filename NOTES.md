@@ -5,6 +5,7 @@
 - **Should an azimuth error wrap at north?** SPEC.md asks for the componentwise difference, and on a mount with a cable wrap, 0° and 360° are different places. So it doesn't: commanded 359.99° and actual 0.01° give -359.98°.
 - **Does a phrase that lost an overlap still hide a shorter one?** Here it doesn't. If A overlaps B and B overlaps C, each longer than the next, and C is clear of A, then A and C are both reported. Dropping C could lose a real fault.
 - **May a phrase match part of a word?** Here it may not, or "panel drive fault" would be reported as "el drive fault". The price is that "drive faulted" needs its own row in the table.
+- **Does any controller put a space before its offset?** Here a time ends at the space, so the event `2027-01-06 23:00:00 +0200 drive fault` is read as 23:00 UTC, with no warning. A pointing record written that way is named as damaged.
 
 ## Rules that must always hold
 1. No fault is lost or listed twice. Each is either tied to a pointing record or listed as unanchored.
@@ -21,7 +22,7 @@
 - A table is refused if it has no phrases, a blank code, severity or phrase, or the same phrase twice. Phrases may share a code.
 - Of several pointing records with the same time, the last in the log is used. A record with the fault's own time counts even if it comes after the fault in the log.
 - Faults with the same time keep the log's order, and those with no time come last.
-- Times are read to the microsecond, and finer digits are dropped. A leap second is read as the second after it.
+- Times are read to the microsecond, and finer digits are dropped. A leap second is read as the second after it. It can only be at 23:59:60 UTC on June 30 or December 31, and any other second 60 makes the line damaged.
 - A line is taken for a pointing record if its first word after the time is `POINT`, or if it contains `POINT cmd`. If it's malformed it anchors nothing, so a fault may be tied to an earlier record that's still recent enough.
 - A record's numbers and their differences have to be finite, and have no other limits.
 - Blank lines are skipped. Bytes in the log that aren't UTF-8 don't stop a line from being searched.

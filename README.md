@@ -37,7 +37,7 @@ Each line starts with a time, and is a pointing record or a free-text event. Lin
     2027-01-06T23:14:05.000Z POINT cmd 181.25 45.1 0.015 -0.002 act 181.238 45.101 0.0031 -0.0021
     2027-01-06T23:14:05.400Z ACU: AZ drive fault latched, brakes set
 
-A time is RFC 3339. It may have a space for its `T`, and it's UTC if it has no offset. `cmd` (commanded) and `act` (actual) are each followed by azimuth and elevation in degrees, and then their rates in degrees a second.
+A time is RFC 3339. It may have a space for its `T`, its offset may also be written as `+0200` or `+02`, and it's UTC if it has no offset. `cmd` (commanded) and `act` (actual) are each followed by azimuth and elevation in degrees, and then their rates in degrees a second.
 
 A line with no time, or with a malformed pointing record, is *damaged*. It's named on standard error, and still searched for faults. A fault with no time is unanchored.
 

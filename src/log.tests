@@ -47,3 +47,66 @@ test "bytes that aren't UTF-8 don't hide a fault" {
   log = read(concat(["2027-01-06T23:00:00Z 45", [0xb0], "drive fault"]))
   expect log.faults.size == 1 and log.damaged.is_empty()
 }
+
+// Returns the time that's read from a stamp, in microseconds since 1970, or none if it's damaged.
+fn micros(stamp: Str) -> Int? {
+  log = read("{stamp} drive fault")
+  expect log.damaged.is_empty() == (log.faults[0].time is not none)
+  log.faults[0].time?.micros()
+}
+
+const new_year = 1_483_228_800_000_000  // 2017-01-01T00:00:00Z, which followed a leap second
+
+test "an offset may leave out its colon or its minutes" {
+  stamp = each(
+    "2017-01-01T02:00:00+02:00",
+    "2017-01-01T02:00:00+0200",
+    "2017-01-01T02:00:00+02",
+    "2017-01-01 05:45:00+0545",
+    "2016-12-31T20:30:00-0330",
+    "2016-12-31 22:00:00-02",
+    "2017-01-01t00:00:00z",
+  )
+  expect micros(stamp) == new_year
+}
+
+test "a malformed offset isn't taken for UTC" {
+  offset = each("+", "+2", "+020", "+02:", "+2:00", "+02:60", "+24:00", "+02Z", "UTC")
+  expect micros("2017-01-01T00:00:00{offset}") is none
+}
+
+test "an offset after a space is part of the event" {
+  expect micros("2017-01-01 00:00:00 +0200") == new_year
+}
+
+test "a leap second is read as the second after it" {
+  expect micros("2016-12-31T23:59:59Z") == new_year - 1_000_000
+  expect micros(each("2016-12-31T23:59:60Z", "2016-12-31 23:59:60")) == new_year
+  expect micros("2016-12-31T23:59:60.25Z") == new_year + 250_000
+  expect micros("2017-01-01T01:59:60+02") == new_year
+  expect micros("2015-06-30T23:59:60Z") == 1_435_708_800_000_000
+}
+
+test "a second 60 is damaged where no leap second can be" {
+  stamp = each(
+    "2016-12-30T23:59:60Z",
+    "2016-12-31T23:58:60Z",
+    "2016-12-31T23:59:60+02",
+    "2016-12-31T23:59:61Z",
+  )
+  expect micros(stamp) is none
+}
+
+test "digits finer than a microsecond are dropped, and never rounded up" {
+  expect micros("2017-01-01T00:00:00.000001Z") == new_year + 1
+  expect micros("2017-01-01T00:00:00.0000009Z") == new_year
+  expect micros("2017-01-01T00:00:00.123456789012345678901234") == new_year + 123_456
+  expect micros("2016-12-31T23:59:59.999999999Z") == new_year - 1
+  expect micros("1969-12-31T23:59:59.9999999Z") == -1
+}
+
+test "the years 0 to 9999 are read" {
+  expect micros("0000-01-01T00:00:00Z") == -62_167_219_200_000_000
+  expect micros("9999-12-31T23:59:59.999999Z") == 253_402_300_799_999_999
+  expect micros(each("0000-01-01T00:00:00+01", "9999-12-31T23:59:60Z")) is none
+}
