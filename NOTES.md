@@ -26,4 +26,5 @@
 - A line is taken for a pointing record if its first word after the time is `POINT`, or if it contains `POINT cmd`. If it's malformed it anchors nothing, so a fault may be tied to an earlier record that's still recent enough.
 - A record's numbers and their differences have to be finite, and have no other limits.
 - Blank lines are skipped. Bytes in the log that aren't UTF-8 don't stop a line from being searched.
-- Angles are printed to 4 decimal places, rates to 6 and ages to 3.
+- Angles are printed to 4 decimal places, rates to 6 and ages to 3. A half rounds away from zero, so -283.03125 gives -283.0313, and a number that rounds to zero has no sign.
+- Angles and rates are rounded from their floating-point values, so a half that a float can't hold goes to the side that it was stored on: 0.00015 gives 0.0001.

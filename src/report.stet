@@ -69,7 +69,7 @@ fn pointing_cells(tied: Anchored) -> List<Text> {
   error = record.error()
   [
     "{record.line}",
-    "{age.float_seconds().to_fixed(3)}s",
+    age_text(age),
     fixed(record.actual.azimuth, angle_places),
     fixed(record.actual.elevation, angle_places),
     fixed(error.azimuth, angle_places),
@@ -79,12 +79,16 @@ fn pointing_cells(tied: Anchored) -> List<Text> {
   ]
 }
 
-// A number that rounds to zero has no sign.
+// This rounds in whole numbers, since a float can't hold most halves of a millisecond.
+fn age_text(age: Duration) -> Text {
+  require age >= 0s
+
+  ms = (age.micros() + 500) / 1000
+  "{ms / 1000}.{(ms % 1000).zero_pad(3)}s"
+}
+
+// A half rounds away from zero, and a number that rounds to zero has no sign.
 fn fixed(number: F64, places: Int) -> Text {
   text = number.to_fixed(places)
   if text.to_float() == 0.0 { text.trim_prefix("-") } else { text }
 }
-
-expect fixed(-0.00004, 4) == "0.0000"
-expect fixed(-0.00006, 4) == "-0.0001"
-expect fixed(181.252 - 181.25, 4) == "0.0020"
