@@ -1,10 +1,11 @@
-// Compares the whole program with a slow model, which is written from SPEC.md and shares no code
-// with it. There are few words and times, so that overlaps and ties are common.
+// Compares the whole program with a slow model, which is written from SPEC.md, README.md and
+// NOTES.md and shares no code with it. There are few words and times, so that overlaps and ties are
+// common. The model works in whole numbers, and never reads the log's times or numbers back.
 import server/scenarios { run_command, write_file }
 import ./main as program
 
 // These nest, overlap in part, overlap themselves and tie in length.
-const phrases: List<Text> = [
+const tangled_phrases: List<Text> = [
   "drive",
   "az drive",
   "drive fault",
@@ -15,79 +16,226 @@ const phrases: List<Text> = [
   "az az",
 ]
 
-table Piece | text: Str {
-  az        | "az"
-  drive     | "DRIVE"
-  fault     | "fault"
-  latched   | "latched"
-  both      | "az  drive"
-  long      | "drive fault"
-  other     | "topaz"
+table Word | text: Str {
+  az       | "az"
+  drive    | "DRIVE"
+  fault    | "fault"
+  latched  | "latched"
+  both     | "az  drive"
+  long     | "drive fault"
+  other    | "topaz"
+  digit    | "7"
+  code     | "[E7]"
+  degrees  | "°°"
+}
+
+table Gap | text: Str {
+  space   | " "
+  wide    | " \t"
+  comma   | ","
+  under   | "_"
+  nothing | ""
+}
+
+type Words = List<(Word, Gap)> where 1 <= it.size <= 3
+
+// A piece of an event is a word, or the phrase in some row of the table.
+type Piece = word(Word) | row(u8) | gap(Gap) | not_utf8
+
+table Zone | minutes: Int | suffix: Str {
+  utc      | 0            | "Z"
+  unmarked | 0            | ""
+  hours    | 120          | "+02"
+  compact  | -210         | "-0330"
+  full     | 345          | "+05:45"
+}
+
+// These land on each side of the two seconds, and of half a millisecond.
+table Nudge | micros: Int | finer_digits: Str {
+  exact     | 0           | ""
+  almost    | 0           | "999"
+  after     | 1           | ""
+  before    | -1          | "5"
+  half      | 500         | ""
 }
 
 type Tick = Int where 0 <= it <= 12  // half a second
-type Parts = [i8; 4]
+data Stamp { tick: Tick, nudge: Nudge, zone: Zone, has_space: Bool }
 
-type Line = event(Tick, List<Piece>) | pointing(Tick, commanded: Parts, actual: Parts)
+// A record's numbers are multiples of one step, which is given in units of 0.0000001. Steps of
+// 1/128 land on exact halves when they're printed.
+table Step | units: Int {
+  whole    | 10_000_000
+  binary   | 78_125
+  decimal  | 1000
+}
 
-fn stamp(tick: Tick) -> Text { "2027-01-06T23:00:0{tick / 2}.{tick % 2 * 5}00Z" }
+data Reading { step: Step, commanded: [i16; 4], actual: [i16; 4] }
 
-fn spaced(parts: Parts) -> Text { "{parts[0]} {parts[1]} {parts[2]} {parts[3]}" }
+table BadTime | text: Str {
+  missing     | ""
+  torn        | "00:01Z "
+  unreal      | "2027-02-30T00:00:00Z "
+}
 
-fn event_text(pieces: [Piece]) -> Text { pieces.map(piece => piece.text).join(" ") }
+table Blank | text: Str {
+  empty     | ""
+  spaces    | " \t"
+}
 
-fn line_text(line: Line) -> Text {
-  match line {
-    :event(tick, pieces) => "{stamp(tick)} {event_text(pieces)}\n"
-    :pointing(tick, commanded, actual) =>
-      "{stamp(tick)} POINT cmd {spaced(commanded)} act {spaced(actual)}\n"
+type Line =
+  | event(Stamp, List<Piece>)
+  | pointing(Stamp, Reading)
+  | torn_record(Stamp, List<Piece>)
+  | untimed(BadTime, List<Piece>)
+  | untimed_record(Reading)
+  | blank(Blank)
+
+// Counts from the start of January 6. The ticks run across midnight.
+fn Stamp.micros(self) -> Int { 86_397_000_000 + @tick * 500_000 + @nudge.micros }
+
+fn clock_text(micros: Int, separator: Str) -> Text {
+  seconds = micros / 1_000_000
+  time = [seconds / 3600 % 24, seconds / 60 % 60, seconds % 60].map(part => part.zero_pad(2))
+  "2027-01-0{6 + seconds / 86_400}{separator}{time.join(":")}.{(micros % 1_000_000).zero_pad(6)}"
+}
+
+fn Stamp.logged(self) -> Text {
+  local = clock_text(@micros() + @zone.minutes * 60_000_000, if @has_space { " " } else { "T" })
+  "{local}{@nudge.finer_digits}{@zone.suffix}"
+}
+
+fn Stamp.reported(self) -> Text { "{clock_text(@micros(), "T").trim_suffix("000")}Z" }
+
+// Writes a number that's given in units of 0.0000001, with a half rounded away from zero.
+fn decimal(units: Int, places: Int) -> Text {
+  (dropped, kept) = (Int(10).pow(7 - places), Int(10).pow(places))
+  rounded = (units.abs() + dropped / 2) / dropped
+  sign = if units < 0 and rounded > 0 { "-" } else { "" }
+  "{sign}{rounded / kept}.{(rounded % kept).zero_pad(places)}"
+}
+
+fn Reading.logged(self) -> Text {
+  commanded = @commanded.map(steps => decimal(@step.units * steps, 7))
+  actual = @actual.map(steps => decimal(@step.units * steps, 7))
+  "POINT cmd {commanded.join(" ")} act {actual.join(" ")}"
+}
+
+fn Reading.reported(self) -> Text {
+  actual = @actual.map(steps => @step.units * steps)
+  errors = List.filled_by(4, part => actual[part] - @step.units * @commanded[part])
+  angles = [actual[0], actual[1], errors[0], errors[1]].map(angle => decimal(angle, 4))
+  "{angles.join(" ")} {decimal(errors[2], 6)} {decimal(errors[3], 6)}"
+}
+
+// Words are spaced unless a gap comes between them.
+fn event_bytes(pieces: [Piece], phrases: [Text]) -> List<u8> {
+  var bytes = List<u8>()
+  for at, piece in pieces {
+    if at > 0 and piece is not :gap(_) and pieces[at - 1] is not :gap(_) { bytes.push(' ') }
+    match piece {
+      :word(word) => bytes.extend(word.text)
+      :row(row) => bytes.extend(phrases[Int(row) % phrases.size].upper_ascii())
+      :gap(gap) => bytes.extend(gap.text)
+      :not_utf8 => bytes.push(0xff)
+    }
+  }
+
+  bytes
+}
+
+fn Line.stamp(self) -> Stamp? {
+  match self {
+    :event(stamp, _) | :pointing(stamp, _) | :torn_record(stamp, _) => stamp
+    :untimed(_, _) | :untimed_record(_) | :blank(_) => none
   }
 }
+
+// Returns all of the line but a time that can be read.
+fn Line.text(self, phrases: [Text]) -> List<u8> {
+  match self {
+    :event(_, pieces) => event_bytes(pieces, phrases)
+    :pointing(_, reading) | :untimed_record(reading) => concat([reading.logged()])
+    :torn_record(_, pieces) => concat(["POINT cmd 1 2 ", event_bytes(pieces, phrases)])
+    :untimed(bad, pieces) => concat([bad.text, event_bytes(pieces, phrases), "."])
+    :blank(blank) => concat([blank.text])
+  }
+}
+
+fn Line.logged(self, phrases: [Text]) -> List<u8> {
+  start = if @stamp() is some(stamp) { "{stamp.logged()} " } else { "" }
+  concat([start, @text(phrases)])
+}
+
+fn Line.complaint(self) -> Text? {
+  match self {
+    :torn_record(_, _) =>
+      "not used as a pointing record: expected TIME POINT cmd, 4 numbers, act, 4 numbers"
+    :untimed(_, _) | :untimed_record(_) => "no time can be read at the start of the line"
+    :event(_, _) | :pointing(_, _) | :blank(_) => none
+  }
+}
+
+fn squeezed(text: Str) -> Text {
+  var squeezed = text.replace("\t", " ")
+  while squeezed.contains("  ") { squeezed = squeezed.replace("  ", " ") }
+  copy squeezed.trim()
+}
+
+fn are_one_word(a: Char, b: Char) -> Bool { [a, b].all(c => c is 'a'..='z' | '0'..='9') }
 
 // Strikes out the longest phrase that's left, leftmost first, until there are none.
-fn model_phrases(event: Str) -> List<Int> {
-  var text = " {event.lower_ascii().replace("  ", " ")} ", found = List<(Int, Int)>()
-  loop {
-    var left = List<(Int, Int, Int)>()
-    for index, phrase in phrases {
-      if text.find_bytes(" {phrase} ") is some(at) { left.push((-phrase.size, at + 1, index)) }
-    }
-
-    (_, start, index) = left.sorted().first() else return found.sorted().map(hit => hit.1)
-    size = phrases[index].size
-    text = "{text[..start]}{"#".repeat(size)}{text[start + size..]}"
-    found.push((start, index))
-  }
-}
-
-// Steps back through the two seconds before the fault, and returns the first record's cells.
-fn model_anchor(lines: [Line], fault_tick: Tick) -> Text? {
-  for age in 0..=4 {
-    for at, line in reverse lines {
-      if line is :pointing(tick, commanded, actual) and tick == fault_tick - age {
-        errors = List.filled_by(4, part => Int(actual[part]) - Int(commanded[part]))
-        return "{at + 1} {age / 2}.{age % 2 * 5}00s {actual[0]}.0000 {actual[1]}.0000 "
-          + "{errors[0]}.0000 {errors[1]}.0000 {errors[2]}.000000 {errors[3]}.000000"
+fn model_phrases(event: [u8], phrases: [Text]) -> List<Int> {
+  chars = " {squeezed(event.utf8_lossy()).lower_ascii()} ".char_list()
+  var left = List<(Int, Int, Int)>(), found = List<(Int, Int)>()
+  for row, phrase in phrases {
+    wanted = phrase.lower_ascii().char_list()
+    for start in 1..chars.size - wanted.size {
+      end = start + wanted.size
+      if chars[start..end] == wanted
+          and not are_one_word(chars[start - 1], chars[start])
+          and not are_one_word(chars[end - 1], chars[end]) {
+        left.push((start, end, row))
       }
     }
   }
 
-  none
+  while left.sorted_by(hit => (hit.0 - hit.1, hit.0)).first() is some((start, end, row)) {
+    found.push((start, row))
+    left.retain(hit => hit.1 <= start or end <= hit.0)
+  }
+
+  found.sorted().map(hit => hit.1)
+}
+
+// Looks at every record, and returns the cells of the youngest one that's recent enough.
+fn model_anchor(lines: [Line], fault: Stamp) -> Text? {
+  var cells: Text? = none, best_age = 2_000_000
+  for at, line in lines {
+    :pointing(stamp, reading) = line else continue
+    age = fault.micros() - stamp.micros()
+    if 0 <= age <= best_age {
+      best_age = age
+      cells = "{at + 1} {decimal(age * 10, 3)}s {reading.reported()}"
+    }
+  }
+
+  cells
 }
 
 // Returns the rows of the anchored faults, and those of the unanchored ones.
-fn model_rows(lines: [Line]) -> (List<Text>, List<Text>) {
+fn model_rows(lines: [Line], phrases: [Text]) -> (List<Text>, List<Text>) {
   var anchored = List<Text>(), unanchored = List<Text>()
-  for now in 0..=12 {
-    for at, line in lines {
-      :event(tick, pieces) = line else continue
-      if tick != now { continue }
-      for index in model_phrases(event_text(pieces)) {
-        row = "{stamp(tick)} {at + 1} C{index} S{index} {phrases[index]}"
-        match model_anchor(lines, tick) {
-          some(cells) => anchored.push("{row} {cells}")
-          none => unanchored.push(row)
-        }
+  times = List.filled_by(lines.size, at => (lines[at].stamp()?.micros() else Int.max_value(), at))
+  for (_, at) in times.sorted() {
+    line = lines[at]
+    if line is :pointing(_, _) { continue }
+    for row in model_phrases(line.text(phrases), phrases) {
+      cells = "{line.stamp()?.reported() else "unknown"} {at + 1} C{row} S{row} {phrases[row]}"
+      if line.stamp() is some(stamp) and model_anchor(lines, stamp) is some(record) {
+        anchored.push("{cells} {record}")
+      } else {
+        unanchored.push(cells)
       }
     }
   }
@@ -95,20 +243,64 @@ fn model_rows(lines: [Line]) -> (List<Text>, List<Text>) {
   (anchored, unanchored)
 }
 
-fn printed_rows(section: Str) -> List<Text> {
-  section.lines().filter(row => row.starts_with("2027")).map(row => row.words().list().join(" "))
+fn counted(count: Int, noun: Str) -> Text { "{count} {noun}{if count == 1 { "" } else { "s" }}" }
+
+fn model_table(header: Text, rows: List<Text>) -> List<Text> {
+  if rows.is_empty() { ["none"] } else { [header] + rows }
 }
 
-test "the report matches a simple model" (lines: List<Line>) with scenarios {
-  var table_text = "code,severity,phrase\n"
-  for index, phrase in phrases { table_text += "C{index},S{index},{phrase}\n" }
+// Returns the report's lines, with one space between columns.
+fn model_report(lines: [Line], phrases: [Text]) -> List<Text> {
+  (anchored, unanchored) = model_rows(lines, phrases)
+  damaged = lines.count(line => line.complaint() is not none)
+  records = counted(lines.count(line => line is :pointing(_, _)), "pointing record")
+  faults = counted(anchored.size + unanchored.size, "fault")
+  header = "time line code severity phrase"
+  var report: List<Text> = [
+    "{counted(lines.size, "line")} ({damaged} damaged), {records}, "
+      + "{faults} ({unanchored.size} unanchored)",
+    "",
+    "Anchored faults (errors are actual minus commanded, in deg and deg/s)",
+  ]
+  report += model_table("{header} record age az el az_err el_err az_rate_err el_rate_err", anchored)
+  report += ["", "Unanchored faults (no pointing record in the 2s before)"]
+  report + model_table(header, unanchored)
+}
+
+// Runs the program, and compares all that it prints, and its exit code, with the model's.
+fn compare(phrases: [Text], lines: [Line], line_end: Str) {
+  var table_text = "code,severity,phrase\n", input = List<u8>(), complaints = ""
+  for row, phrase in phrases { table_text += "C{row},S{row},\"{phrase}\"\n" }
+  for at, line in lines {
+    input += concat([line.logged(phrases), line_end])
+    if line.complaint() is some(why) { complaints += "faultsort: log line {at + 1}: {why}\n" }
+  }
 
   scenarios.run(program.main, autostart: false, () => {
     write_file("phrases.csv", table_text)
-    run = run_command("phrases.csv", input: lines.map(line => line_text(line)).join(""))
-    expect run.exit_code == 0 and run.stderr == ""
-    (anchored, some(unanchored)) =
-      run.stdout.cut_text("Unanchored") else panic("it has both sections")
-    expect (printed_rows(anchored), printed_rows(unanchored)) == model_rows(lines)
+    run = run_command("phrases.csv", input: input)
+    expect run.stdout.lines().map(line => squeezed(line)) == model_report(lines, phrases)
+    expect run.stderr == complaints
+    expect run.exit_code == if complaints.is_empty() { 0 } else { 1 }
   })
+}
+
+test "the report matches the model, with tangled phrases" (lines: List<Line>) with scenarios {
+  compare(tangled_phrases, lines, "\n")
+}
+
+test "the report matches the model, with any table" (
+  first: Words,
+  others: List<Words>,
+  lines: List<Line>,
+) with scenarios {
+  var phrases = List<Text>()
+  for words in [first] + others {
+    phrase = squeezed(words.map(((word, gap)) => "{word.text}{gap.text}").join(""))
+
+    // A table that repeats a phrase is refused, which phrases.tests covers.
+    if not phrases.any(other => other.equals_no_case_ascii(phrase)) { phrases.push(phrase) }
+  }
+
+  compare(phrases, lines, "\r\n")
 }
