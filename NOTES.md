@@ -23,7 +23,7 @@
 - Of several pointing records with the same time, the last in the log is used. A record with the fault's own time counts even if it comes after the fault in the log.
 - Faults with the same time keep the log's order, and those with no time come last.
 - Times are read to the microsecond, and finer digits are dropped. A leap second is read as the second after it. It can only be at 23:59:60 UTC on June 30 or December 31, and any other second 60 makes the line damaged.
-- A line is taken for a pointing record if its first word after the time is `POINT`, or if it contains `POINT cmd`. If it's malformed it anchors nothing, so a fault may be tied to an earlier record that's still recent enough.
+- A line is taken for a pointing record if its first word after the time is `POINT`, or if it contains `POINT cmd`, however those are spaced. If it's malformed it anchors nothing, so a fault may be tied to an earlier record that's still recent enough.
 - A record's numbers and their differences have to be finite, and have no other limits.
 - Blank lines are skipped. Bytes in the log that aren't UTF-8 don't stop a line from being searched.
 - Angles are printed to 4 decimal places, rates to 6 and ages to 3. A half rounds away from zero, so -283.03125 gives -283.0313, and a number that rounds to zero has no sign.

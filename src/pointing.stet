@@ -1,4 +1,5 @@
 // Where the dish was told to point, and where it did.
+import ./phrases
 
 // Angles are in degrees, and rates in degrees a second.
 pub data State { azimuth: F64, elevation: F64, azimuth_rate: F64, elevation_rate: F64 }
@@ -19,7 +20,8 @@ pub fn Record.error(self) -> State {
 // Tells whether a line's text after its time is meant as a pointing record, even a damaged one
 // or one that ran into the line before it.
 pub fn is_record(text: Str) -> Bool {
-  text.words().first() == "POINT" or text.contains("POINT cmd")
+  text.words().first() == "POINT"
+    or (text.contains("POINT") and phrases.single_spaced(text).contains("POINT cmd"))
 }
 
 // Reads "POINT cmd AZ EL AZ_RATE EL_RATE act AZ EL AZ_RATE EL_RATE".

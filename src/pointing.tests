@@ -21,6 +21,8 @@ test "a damaged record is recognized, but not read" {
   text = each(
     "POINT",
     "ACU: stow pi2027-01-06T23:00:00Z POINT cmd 1 2 3 4 act 1 2 3 4",
+    "ACU: stow pi2027-01-06T23:00:00Z POINT  cmd 1 2 3 4 act 1 2 3 4",
+    "ACU: stow pi2027-01-06T23:00:00Z\tPOINT\tcmd\t1\t2\t3\t4\tact\t1\t2\t3\t4",
     "POINT cmd 1 2 3 4 act 1 2 3",
     "POINT cmd 1 2 3 4 act 1 2 3 4 5",
     "POINT act 1 2 3 4 cmd 1 2 3 4",
