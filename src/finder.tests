@@ -8,7 +8,7 @@ const drive_faults: List<Text> = [
 fn found(texts: [Text], event: Str) -> List<Text> {
   rows = texts.map(text => Phrase { code: "C", severity: "minor", text })
   finder = Finder.of(rows) else panic("the table is small")
-  finder.find(event).map(index => texts[index])
+  finder.find(event).map(hit => texts[hit.phrase])
 }
 
 test "only the longest of nested phrases is found" {
@@ -41,4 +41,13 @@ test "a phrase isn't found in part of a word, and hides nothing there" {
 
 test "length is counted in characters" {
   expect found(["°°° x", "x abcd"], "°°° x abcd") == ["x abcd"]
+}
+
+test "a short phrase is found where the longer ones that start with it all lose" {
+  texts: List<Text> = ["a", "a b", "a b c", "a b c d", "b c de f g h"]
+  expect found(texts, "a b c de f g h") == ["a", "b c de f g h"]
+}
+
+test "an empty phrase is refused" {
+  expect Finder.of([Phrase { code: "C", severity: "minor", text: "" }]) is none
 }

@@ -38,7 +38,9 @@ pub fn ControllerLog.add_line(edit self, bytes: [u8], searcher: Finder) {
   }
 
   // A damaged line is searched too, since it may still name a fault.
-  for phrase in searcher.find(text) { @faults.push(Fault { line, time: stamp, phrase }) }
+  for hit in searcher.find(text) {
+    @faults.push(Fault { line, time: stamp, phrase: hit.phrase })
+  }
 }
 
 // Returns the time that the line starts with and the rest, or none and the whole line.

@@ -21,7 +21,24 @@ pub fn TableError.message(self) -> Text {
 }
 
 // Returns the words of the text with one space between them.
-pub fn single_spaced(text: Str) -> Text { text.words().list().join(" ") }
+pub fn single_spaced(text: Str) -> Text {
+  claim result == text.word_list().join(" ")
+
+  // Every event comes through here, so it doesn't make a list of the words.
+  var spaced = ""
+  spaced.reserve(text.size)
+  spec var done = text.word_list()[..0]
+  for word in text.words() {
+    invariant done + _rest.remaining() == text.word_list()
+    invariant spaced == done.join(" ") and spaced.is_empty() == done.is_empty()
+
+    if not spaced.is_empty() { spaced.push(' ') }
+    spaced.add(word)
+    spec done += [word.bytes]
+  }
+
+  spaced
+}
 
 // Reads CSV whose header names the columns code, severity and phrase.
 pub fn read_table(text: Str) -> List<Phrase> {
