@@ -1,5 +1,4 @@
 // Where the dish was told to point, and where it did.
-import ./phrases
 
 // Angles are in degrees, and rates in degrees a second.
 pub data State { azimuth: F64, elevation: F64, azimuth_rate: F64, elevation_rate: F64 }
@@ -17,15 +16,82 @@ pub fn Record.error(self) -> State {
   @actual - @commanded
 }
 
+// The text starts with the word POINT, or has "POINT cmd" in it, however that's spaced.
+pub spec fn is_meant_as_record(text: Str) -> Bool {
+  words = text.word_list()
+  (words.size > 0 and words[0] == "POINT") or any at in 1..words.size {
+    words[at - 1].ends_with("POINT") and words[at].starts_with("cmd")
+  }
+}
+
 // Tells whether a line's text after its time is meant as a pointing record, even a damaged one
 // or one that ran into the line before it.
 pub fn is_record(text: Str) -> Bool {
-  text.words().first() == "POINT"
-    or (text.contains("POINT") and phrases.single_spaced(text).contains("POINT cmd"))
+  claim result == is_meant_as_record(text)
+
+  if text.words().first() == "POINT" { return true }
+
+  // Most events are ruled out here, without being split into words.
+  proof contains_word_endings(text, "POINT")
+  if not text.contains("POINT") { return false }
+
+  words = text.words().list()
+  for at in 1..words.size {
+    if words[at - 1].ends_with("POINT") and words[at].starts_with("cmd") { return true }
+  }
+
+  false
+}
+
+proof fn contains_word_endings(text: [u8], ending: [u8]) {
+  claim every word in text.word_list() {
+    if word.ends_with(ending) { text.contains(ending) }
+  }
+
+  decreases text.size
+
+  start = text.word_start(0)
+  if start < text.size {
+    end = text.word_end(start + 1)
+    contains_word_endings(text[end..], ending)
+  }
+}
+
+// The four words from `first` on are the state's numbers.
+spec fn spells_state(words: [List<u8>], first: Size, state: State) -> Bool {
+  first + 4 <= words.size
+    and identical(words[first].to_float(), some(state.azimuth))
+    and identical(words[first + 1].to_float(), some(state.elevation))
+    and identical(words[first + 2].to_float(), some(state.azimuth_rate))
+    and identical(words[first + 3].to_float(), some(state.elevation_rate))
+}
+
+// The text is a whole record, with these two states.
+pub spec fn spells(text: Str, commanded: State, actual: State) -> Bool {
+  words = text.word_list()
+  words.size == 11
+    and words[0] == "POINT"
+    and words[1] == "cmd"
+    and spells_state(words, 2, commanded)
+    and words[6] == "act"
+    and spells_state(words, 7, actual)
 }
 
 // Reads "POINT cmd AZ EL AZ_RATE EL_RATE act AZ EL AZ_RATE EL_RATE".
 pub fn parse_record(line: Int, time: Moment, text: Str) -> Record? {
+  claim if result is some(record) {
+    record.line == line and record.time == time and spells(text, record.commanded, record.actual)
+  }
+
+  // A whole record is refused only if its error can't be worked out.
+  claim every commanded: State {
+    every actual: State {
+      if spells(text, commanded, actual) {
+        (result is not none) == (actual - commanded).is_finite()
+      }
+    }
+  }
+
   words = text.words().list()
   ["POINT", "cmd", _, _, _, _, "act", _, _, _, _] = words else return none
   commanded = try parse_state(words[2..6])
