@@ -54,6 +54,9 @@ fn split_time(line: Str) -> (Moment?, Str) {
   if moment is none { (none, text) } else { (moment, text[end..]) }
 }
 
-const in_word = ascii_set_where(c => not c.is_space())
+const spaces = ascii_set_where(c => c.is_space())
 
-fn word_end(text: Str, from: Int) -> Int { text.skip(from, in_word) }
+// Only a space ends a word. If a garbled byte did, a time could lose its offset and still be read.
+fn word_end(text: Str, from: Int) -> Int {
+  from + (text.bytes[from..].find_in(spaces) else text.size - from)
+}

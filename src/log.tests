@@ -110,3 +110,11 @@ test "the years 0 to 9999 are read" {
   expect micros("9999-12-31T23:59:59.999999Z") == 253_402_300_799_999_999
   expect micros(each("0000-01-01T00:00:00+01", "9999-12-31T23:59:60Z")) is none
 }
+
+test "a garbled byte anywhere in a time makes the line damaged" {
+  stamp = "2027-01-06T23:00:00.123+02:00".bytes
+  place = each(0..29)
+  log = read(concat([stamp[..place], [each(0xff, 0xc3, 0)], stamp[place + 1..], " drive fault"]))
+  expect log.damaged == [DamagedLine { line: 1, damage: :no_time }]
+  expect log.faults == [Fault { line: 1, time: none, phrase: 0 }]
+}
