@@ -11,14 +11,59 @@ pub table Damage | message: Str {
 
 pub data DamagedLine { line: Int, damage: Damage }
 
-pub data ControllerLog {
-  line_count: Int = 0,
-  records: List<Record> = [],
-  faults: List<Fault> = [],
-  damaged: List<DamagedLine> = [],
+// Only `add_line` can change a log, so its claims hold for each line of every log.
+pub type ControllerLog {
+  pub readonly line_count: Int = 0,
+  pub readonly records: List<Record> = [],
+  pub readonly faults: List<Fault> = [],
+  pub readonly damaged: List<DamagedLine> = [],
+}
+
+pub fn ControllerLog.new() -> ControllerLog {
+  claim result.line_count == 0 and result.records.is_empty()
+  claim result.faults.is_empty() and result.damaged.is_empty()
+
+  ControllerLog {}
 }
 
 pub fn ControllerLog.add_line(edit self, bytes: [u8], searcher: Finder) {
+  spec is_blank = bytes.utf8_lossy().is_blank()
+  spec read_time = split_time(bytes.utf8_lossy()).0
+  spec rest = split_time(bytes.utf8_lossy()).1
+  spec is_record_line = not is_blank and read_time is not none and pointing.is_meant_as_record(rest)
+  spec read_record = if is_record_line and read_time is some(moment) {
+    pointing.parse_record((old @line_count) + 1, moment, rest)
+  } else {
+    none
+  }
+
+  claim @line_count == old @line_count + 1
+
+  // Each record is kept, and nothing else is taken for one.
+  claim identical(
+    @records,
+    if read_record is some(record) { old @records + [record] } else { old @records },
+  )
+
+  // Any other line is searched, and each phrase that's found is one fault, with the line's time.
+  claim @faults
+    == if is_blank or read_record is not none {
+      old @faults
+    } else {
+      old @faults + searcher.find(rest)
+        .map(hit => Fault { line: @line_count, time: read_time, phrase: hit.phrase })
+    }
+
+  // A line is noted as damaged exactly if its time or its record can't be read.
+  claim @damaged
+    == if not is_blank and read_time is none {
+      old @damaged + [DamagedLine { line: @line_count, damage: :no_time }]
+    } else if is_record_line and read_record is none {
+      old @damaged + [DamagedLine { line: @line_count, damage: :bad_record }]
+    } else {
+      old @damaged
+    }
+
   @line_count += 1
   line = @line_count
   whole = bytes.utf8_lossy()
@@ -43,8 +88,31 @@ pub fn ControllerLog.add_line(edit self, bytes: [u8], searcher: Finder) {
   }
 }
 
+// A stamp with no offset is UTC, and what's finer than a microsecond is dropped.
+spec fn spells_time(stamp: [u8], moment: Moment) -> Bool {
+  [stamp, stamp + "Z"].any(
+    whole => time.parsed_timestamp(whole) is some((seconds, nanos, _))
+      and moment.micros() == seconds * 1_000_000 + nanos / 1000
+  )
+}
+
 // Returns the time that the line starts with and the rest, or none and the whole line.
 fn split_time(line: Str) -> (Moment?, Str) {
+  // A time is never made up, and nothing but a time is kept from the search.
+  claim match result.0 {
+    none => result.1 == line.trim_start()
+    some(moment) => line.trim_start().ends_with(result.1)
+      and spells_time(line.trim_start().bytes[..line.trim_start().size - result.1.size], moment)
+      and (result.1.is_empty() or result.1[0].is_space())
+  }
+
+  // A first word that's a time is always read as one.
+  claim every moment: Moment {
+    if time.parse(line.trim_start().bytes[..line.trim_start().bytes.word_end(0)]) == some(moment) {
+      result.0 == some(moment)
+    }
+  }
+
   text = line.trim_start()
   var end = word_end(text, 0)
   if end < text.size and time.Date.parse(text[..end]) is not none { end = word_end(text, end + 1) }
@@ -58,5 +126,8 @@ const spaces = ascii_set_where(c => c.is_space())
 
 // Only a space ends a word. If a garbled byte did, a time could lose its offset and still be read.
 fn word_end(text: Str, from: Int) -> Int {
+  require 0 <= from <= text.size
+  claim result == text.bytes.word_end(from)
+
   from + (text.bytes[from..].find_in(spaces) else text.size - from)
 }

@@ -5,7 +5,7 @@ const states = "cmd 1 2 3 4 act 1 2 3 4"
 fn read(text: [u8]) -> ControllerLog {
   searcher = Finder.of([Phrase { code: "D1", severity: "minor", text: "drive fault" }])
     else panic("the table is small")
-  var log = ControllerLog {}
+  var log = ControllerLog.new()
   for line in text.split('\n') { log.add_line(line, searcher) }
   log
 }

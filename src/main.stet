@@ -26,7 +26,7 @@ fn read_phrases(file: cli.File) -> List<Phrase> {
 }
 
 fn read_log(path: Path?, searcher: Finder) -> ControllerLog {
-  var night = ControllerLog {}
+  var night = ControllerLog.new()
   io.reader_or_stdin(path).each_line(line => night.add_line(line, searcher)) catch e {
     fail Failure.bad_input("{e}")
   }
