@@ -27,6 +27,11 @@ spec fn is_anchor(record: Record, fault: Fault, records: [Record]) -> Bool {
     }
 }
 
+// A fault with no time comes after all that have one.
+spec fn is_before(a: Fault, b: Fault) -> Bool {
+  a.time is some(first) and (b.time is none or (b.time is some(second) and first < second))
+}
+
 // Neither list has to be in order of time.
 pub fn tie(faults: [Fault], records: [Record]) -> Findings {
   // No fault is lost or listed twice.
@@ -36,9 +41,22 @@ pub fn tie(faults: [Fault], records: [Record]) -> Findings {
       == faults.count(found => found == fault)
   }
 
+  claim result.anchored.size + result.unanchored.size == faults.size
+
   claim every tied in result.anchored { is_anchor(tied.record, tied.fault, records) }
   claim every fault in result.unanchored {
     every record in records { not is_recent(record, fault) }
+  }
+
+  // Both lists are in order of time.
+  claim every i in 0..result.anchored.size {
+    every j in 0..i {
+      not is_before(result.anchored[i].fault, result.anchored[j].fault)
+    }
+  }
+
+  claim every i in 0..result.unanchored.size {
+    every j in 0..i { not is_before(result.unanchored[i], result.unanchored[j]) }
   }
 
   track = records.sorted_by(record => record.time)
@@ -48,6 +66,23 @@ pub fn tie(faults: [Fault], records: [Record]) -> Findings {
     invariant every one: Fault {
       anchored.count(tied => tied.fault == one) + unanchored.count(loose => loose == one)
         == in_order[..done].count(found => found == one)
+    }
+
+    invariant anchored.size + unanchored.size == done
+    invariant every tied in anchored {
+      every later in in_order[done..] { not is_before(later, tied.fault) }
+    }
+
+    invariant every loose in unanchored {
+      every later in in_order[done..] { not is_before(later, loose) }
+    }
+
+    invariant every i in 0..anchored.size {
+      every j in 0..i { not is_before(anchored[i].fault, anchored[j].fault) }
+    }
+
+    invariant every i in 0..unanchored.size {
+      every j in 0..i { not is_before(unanchored[i], unanchored[j]) }
     }
 
     match find_anchor(track, fault) {
