@@ -29,21 +29,46 @@ const pointing_columns: List<Column> = [
   ("el_rate_err", :right),
 ]
 
-pub fn render(night: ControllerLog, findings: Findings, rows: [Phrase]) -> Text {
-  anchored = section(
-    "Anchored faults (errors are actual minus commanded, in deg and deg/s)",
-    fault_columns + pointing_columns,
-    findings.anchored.map(tied => fault_cells(tied.fault, rows) + pointing_cells(tied)),
-  )
-  unanchored = section(
-    "Unanchored faults (no pointing record in the {anchor.max_age} before)",
-    fault_columns,
-    findings.unanchored.map(fault => fault_cells(fault, rows)),
-  )
+const anchored_columns = fault_columns + pointing_columns
+
+const anchored_title = "Anchored faults (errors are actual minus commanded, in deg and deg/s)"
+
+const unanchored_title: Text =
+  "Unanchored faults (no pointing record in the {anchor.max_age} before)"
+
+pub fn render(night: ControllerLog, findings: Findings, phrases: [Phrase]) -> Text {
+  // The summary counts as many faults as there are rows.
+  proved require night.faults.size == findings.anchored.size + findings.unanchored.size
+  claim result
+    == summary(night, findings)
+      + "\n\n"
+      + section(anchored_title, anchored_columns, anchored_rows(findings.anchored, phrases))
+      + "\n"
+      + section(unanchored_title, fault_columns, unanchored_rows(findings.unanchored, phrases))
+
+  anchored = section(anchored_title, anchored_columns, anchored_rows(findings.anchored, phrases))
+  unanchored =
+    section(unanchored_title, fault_columns, unanchored_rows(findings.unanchored, phrases))
   "{summary(night, findings)}\n\n{anchored}\n{unanchored}"
 }
 
+spec fn counted(count: Int, noun: [u8]) -> [u8] {
+  decimal_with_commas(count) + " " + noun + if count == 1 { "" } else { "s" }
+}
+
 fn summary(night: ControllerLog, findings: Findings) -> Text {
+  claim result
+    == counted(night.line_count, "line")
+      + " ("
+      + decimal_with_commas(night.damaged.size)
+      + " damaged), "
+      + counted(night.records.size, "pointing record")
+      + ", "
+      + counted(night.faults.size, "fault")
+      + " ("
+      + decimal_with_commas(findings.unanchored.size)
+      + " unanchored)"
+
   lines = night.line_count.with_noun("line", "lines")
   records = night.records.size.with_noun("pointing record", "pointing records")
   faults = night.faults.size.with_noun("fault", "faults")
@@ -52,13 +77,86 @@ fn summary(night: ControllerLog, findings: Findings) -> Text {
 }
 
 fn section(title: Str, columns: [Column], take rows: List<List<Text>>) -> Text {
+  // Every row goes into the table, once and in order.
+  claim if (old rows).is_empty() {
+    result == "{title}\nnone\n"
+  } else {
+    result
+      == title
+        + "\n"
+        + unicode.format_table(
+          [columns.map(column => column.0)] + old rows,
+          columns.map(column => column.1),
+        )
+  }
+
   if rows.is_empty() { return "{title}\nnone\n" }
   rows.insert(0, columns.map(column => column.0))
   "{title}\n{unicode.format_table(rows, columns.map(column => column.1))}"
 }
 
-fn fault_cells(fault: Fault, rows: [Phrase]) -> List<Text> {
-  phrase = rows[fault.phrase]
+// The row has this text under this heading.
+spec fn has_cell(row: [Text], columns: [Column], heading: Str, text: [u8]) -> Bool {
+  row.size == columns.size
+    and any at in 0..columns.size { columns[at].0 == heading and row[at] == text }
+}
+
+spec fn shows_fault(row: [Text], columns: [Column], fault: Fault, phrases: [Phrase]) -> Bool {
+  when = if fault.time is some(moment) { time.format(moment) } else { "unknown" }
+  has_cell(row, columns, "time", when)
+    and has_cell(row, columns, "line", signed_decimal(fault.line))
+    and phrases.get(fault.phrase) is some(phrase)
+    and has_cell(row, columns, "code", phrase.code)
+    and has_cell(row, columns, "severity", phrase.severity)
+    and has_cell(row, columns, "phrase", phrase.text)
+}
+
+// Returns a row for each fault.
+fn unanchored_rows(faults: [Fault], phrases: [Phrase]) -> List<List<Text>> {
+  claim result.size == faults.size
+  claim every at, fault in faults { shows_fault(result[at], fault_columns, fault, phrases) }
+
+  faults.map(fault => fault_cells(fault, phrases))
+}
+
+// Returns a row for each fault, with its record's position and errors.
+fn anchored_rows(anchored: [Anchored], phrases: [Phrase]) -> List<List<Text>> {
+  claim result.size == anchored.size
+  claim every at, tied in anchored {
+    row = result[at]
+    (commanded, actual) = (tied.record.commanded, tied.record.actual)
+    shows_fault(row, anchored_columns, tied.fault, phrases)
+      and has_cell(row, anchored_columns, "record", signed_decimal(tied.record.line))
+      and tied.fault.time is some(moment)
+      and has_cell(row, anchored_columns, "age", age_text(moment - tied.record.time))
+      and has_cell(row, anchored_columns, "az", fixed(actual.azimuth, 4))
+      and has_cell(row, anchored_columns, "el", fixed(actual.elevation, 4))
+      and has_cell(row, anchored_columns, "az_err", fixed(actual.azimuth - commanded.azimuth, 4))
+      and has_cell(
+        row,
+        anchored_columns,
+        "el_err",
+        fixed(actual.elevation - commanded.elevation, 4),
+      )
+      and has_cell(
+        row,
+        anchored_columns,
+        "az_rate_err",
+        fixed(actual.azimuth_rate - commanded.azimuth_rate, 6),
+      )
+      and has_cell(
+        row,
+        anchored_columns,
+        "el_rate_err",
+        fixed(actual.elevation_rate - commanded.elevation_rate, 6),
+      )
+  }
+
+  anchored.map(tied => fault_cells(tied.fault, phrases) + pointing_cells(tied))
+}
+
+fn fault_cells(fault: Fault, phrases: [Phrase]) -> List<Text> {
+  phrase = phrases[fault.phrase]
   when = if fault.time is some(moment) { time.format(moment) } else { "unknown" }
   [when, "{fault.line}", phrase.code, phrase.severity, phrase.text]
 }
@@ -82,6 +180,11 @@ fn pointing_cells(tied: Anchored) -> List<Text> {
 // This rounds in whole numbers, since a float can't hold most halves of a millisecond.
 fn age_text(age: Duration) -> Text {
   require age >= 0s
+  claim every nearest: Size {
+    if -500 <= age.micros() - nearest * 1000 < 500 {
+      result == signed_decimal(nearest / 1000) + "." + zero_padded(nearest % 1000, 3) + "s"
+    }
+  }
 
   ms = (age.micros() + 500) / 1000
   "{ms / 1000}.{(ms % 1000).zero_pad(3)}s"
