@@ -64,6 +64,17 @@ pub fn ControllerLog.add_line(edit self, bytes: [u8], searcher: Finder) {
       old @damaged
     }
 
+  // From the engineer's side: if nothing is said about a line, then it was understood.
+  claim if @damaged == old @damaged and not is_blank {
+    read_time is some(moment)
+      and if pointing.is_meant_as_record(rest) {
+        @records.last() is some(record)
+          and record.line == @line_count
+          and record.time == moment
+          and pointing.spells(rest, record.commanded, record.actual)
+      }
+  }
+
   @line_count += 1
   line = @line_count
   whole = bytes.utf8_lossy()

@@ -36,9 +36,46 @@ fn read_log(path: Path?, searcher: Finder) -> ControllerLog {
 
 // Returns the exit code.
 fn run(options: Options) -> u8 {
+  // The log is searched for the table's phrases, and that log is published, once, with that table.
+  claim before read_log(_, searcher) {
+    last read_phrases returned rows and searcher.texts == rows.map(row => row.text)
+  }
+
+  claim before publish(night, rows) {
+    publish.calls.size == 0
+      and (last read_log returned read and identical(read, night))
+      and (last read_phrases returned table_rows and table_rows == rows)
+  }
+
+  claim if succeeds {
+    any publish returned exit_code { exit_code == result }
+  }
+
+  claim never uses Stdout except [publish]
+
   rows = read_phrases(options.phrases)
   searcher = Finder.of(rows) else fail Failure.bad_input("phrase table: too large to search for")
   night = read_log(options.log?.path(), searcher)
+  publish(night, rows)
+}
+
+// Names the damaged lines, prints the report and returns the exit code.
+fn publish(night: ControllerLog, rows: [Phrase]) -> u8 {
+  claim if succeeds {
+    io.printed() == report.render(night, anchor.tie(night.faults, night.records), rows).bytes
+  }
+
+  // Damage is never passed over in silence, even if the report can't be written.
+  claim if succeeds {
+    result == if night.damaged.is_empty() { 0 } else { 1 }
+  }
+
+  claim every damaged in night.damaged {
+    any io.print_error(text) returned _ {
+      text == "faultsort: log line {damaged.line}: {damaged.damage.message}"
+    }
+  }
+
   for damaged in night.damaged {
     io.print_error("faultsort: log line {damaged.line}: {damaged.damage.message}")
   }
