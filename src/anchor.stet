@@ -10,6 +10,7 @@ pub data Fault {
 }
 
 pub data Anchored { fault: Fault, record: Record }
+  where fault.time is some(time) and record.time <= time
 
 // Both lists are in order of time, and then in the order given. Faults with no time come last.
 pub data Findings { anchored: List<Anchored>, unanchored: List<Fault> }

@@ -1,4 +1,8 @@
 // faultsort PHRASES [LOG]
+
+// A panic would lose the whole night's report.
+must only panic explicitly
+
 import cli
 import io
 import system

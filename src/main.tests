@@ -85,3 +85,22 @@ test "a reader that goes away ends the tool with 141" with scenarios {
     expect process.wait_for_exit(1m) == 141
   })
 }
+
+test "a last line needs no ending, and a byte-order mark isn't damage" with scenarios {
+  input = "\u{feff}{sample_log.utf8_lossy().trim_end()}"
+  with_tool(() => {
+    expect run_command("phrases.csv", input: input)
+      == CommandResult { stdout: sample_report.utf8_lossy() }
+  })
+}
+
+test "a byte that isn't ASCII after a date damages only its own line" with scenarios {
+  input = concat([sample_log, "2027-01-06é23:14:31Z drive fault\n"])
+  with_tool(() => {
+    run = run_command("phrases.csv", input: input)
+    expect run.exit_code == 1
+    expect run.stderr == "faultsort: log line 8: no time can be read at the start of the line\n"
+    expect run.stdout.lines()[0]
+      == "8 lines (1 damaged), 3 pointing records, 5 faults (2 unanchored)"
+  })
+}

@@ -31,3 +31,8 @@ test "a malformed table is refused" {
   text = each("{header}D1,minor", "{header}D1,minor,stow, then halt", "code,phrase\nD1,drive fault")
   expect read_table(text) fails :not_csv(_)
 }
+
+test "phrases may share a code" {
+  rows = read_table("{header}D1,minor,drive fault\nD1,minor,drive faulted")
+  expect rows.map(row => row.code) == ["D1", "D1"]
+}

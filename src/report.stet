@@ -156,7 +156,7 @@ fn anchored_rows(anchored: [Anchored], phrases: [Phrase]) -> List<List<Text>> {
 }
 
 fn fault_cells(fault: Fault, phrases: [Phrase]) -> List<Text> {
-  phrase = phrases[fault.phrase]
+  phrase = phrases.get(fault.phrase) else panic("a fault's phrase is from this table")
   when = if fault.time is some(moment) { time.format(moment) } else { "unknown" }
   [when, "{fault.line}", phrase.code, phrase.severity, phrase.text]
 }
@@ -192,6 +192,8 @@ fn age_text(age: Duration) -> Text {
 
 // A half rounds away from zero, and a number that rounds to zero has no sign.
 fn fixed(number: F64, places: Int) -> Text {
+  require 0 <= places <= rate_places
+
   text = number.to_fixed(places)
   if text.to_float() == 0.0 { text.trim_prefix("-") } else { text }
 }
