@@ -104,3 +104,15 @@ test "a byte that isn't ASCII after a date damages only its own line" with scena
       == "8 lines (1 damaged), 3 pointing records, 5 faults (2 unanchored)"
   })
 }
+
+test "a table that's refused says why" with scenarios {
+  (table_text, why) = each(
+    ("code,severity,phrase\n", "the table has no phrases"),
+    ("code,severity,phrase\nA,,stall\n", "line 2: the severity is blank"),
+  )
+  with_tool(() => {
+    write_file("bad.csv", table_text)
+    expect run_command("bad.csv night.log")
+      == CommandResult { exit_code: 2, stderr: "faultsort: phrase table: {why}\n" }
+  })
+}
