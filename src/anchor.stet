@@ -69,21 +69,8 @@ pub fn tie(faults: [Fault], records: [Record]) -> Findings {
         == in_order[..done].count(found => found == one)
     }
 
-    invariant anchored.size + unanchored.size == done
     invariant every tied in anchored {
       every later in in_order[done..] { not is_before(later, tied.fault) }
-    }
-
-    invariant every loose in unanchored {
-      every later in in_order[done..] { not is_before(later, loose) }
-    }
-
-    invariant every i in 0..anchored.size {
-      every j in 0..i { not is_before(anchored[i].fault, anchored[j].fault) }
-    }
-
-    invariant every i in 0..unanchored.size {
-      every j in 0..i { not is_before(unanchored[i], unanchored[j]) }
     }
 
     match find_anchor(track, fault) {

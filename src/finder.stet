@@ -96,8 +96,6 @@ fn Finder.all_hits(self, text: [u8]) -> List<Hit> {
 
   var hits = List<Hit>(), from = 0
   while @next_match(text, from) is some(longest) {
-    invariant 0 <= from <= text.size
-    invariant every hit in hits { is_real(hit, @texts, text) }
     invariant every phrase in @texts {
       every start in 0..from {
         if occurs_as_words(phrase, text, start) { has_hit(hits, phrase, start) }
@@ -135,8 +133,6 @@ fn Finder.add_hits(self, edit hits: List<Hit>, text: [u8], longest: Match) {
   var found = longest
   loop {
     invariant is_match(found, @texts, text) and found.start == start
-    invariant every hit in old hits { hits.has(hit) }
-    invariant every hit in hits { is_real(hit, @texts, text) }
     invariant every phrase in @texts {
       if occurs_as_words(phrase, text, start) and found.end < start + phrase.size <= longest.end {
         has_hit(hits, phrase, start)
@@ -172,6 +168,7 @@ fn Finder.shorter_match(self, text: [u8], longer: Match) -> Match? {
     }
   }
 
+  // Cutting off the match's last byte leaves just the shorter phrases at its start.
   prove every phrase in @texts {
     occurs(phrase, text[..longer.end - 1], longer.start)
       == (occurs(phrase, text, longer.start) and longer.start + phrase.size < longer.end)
