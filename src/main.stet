@@ -98,6 +98,10 @@ fn report_error(exit_code: u8, message: Str) -> u8 {
 }
 
 fn main() -> u8 {
+  claim run.calls.size <= 1
+  claim every run returned exit_code { exit_code == result }
+  claim never uses Stdout except [run, cli.read, cli.report]
+
   options = cli.read<Options>("faultsort") catch e { return cli.report(e) }
   run(options) catch failure {
     match failure {

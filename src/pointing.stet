@@ -114,5 +114,11 @@ fn parse_state(words: [Str]) -> State? {
 }
 
 fn State.is_finite(self) -> Bool {
+  claim result
+    == (@azimuth.is_finite()
+      and @elevation.is_finite()
+      and @azimuth_rate.is_finite()
+      and @elevation_rate.is_finite())
+
   [@azimuth, @elevation, @azimuth_rate, @elevation_rate].all(part => part.is_finite())
 }
