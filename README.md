@@ -49,11 +49,26 @@ A line with no time, or with a malformed pointing record, is *damaged*. It's nam
 | 3 | The report couldn't be written. |
 
 ## What's proved
-- Of the phrase matches found in a line, no two that are kept overlap, and one is dropped only for a kept match that overlaps it and is longer, or is as long and starts no later.
-- Each fault that was found is either anchored or unanchored, exactly once.
-- An anchored fault has the latest of the records that were read at or before its time, and that record is at most two seconds older. An unanchored fault has no such record.
-- Each part of a record's error is its actual value minus its commanded value, in floating point.
+These hold for every run that prints its report. They start from the table's rows and the log's lines, and end at the cells of the printed tables.
 
-Only tested: reading the table and the log, finding the matches, spotting damaged lines, choosing among records with the same time, and the report's order, rounding and printing. The whole program is compared with a slow model on generated logs.
+- **Phrases.** Each phrase that's reported is in its line as whole words, and no two of them overlap. Every other whole-word occurrence of a phrase overlaps a reported one that has more characters, or has as many and starts no later.
+- **No fault is lost or listed twice.** Every line is searched, apart from its time, unless it's blank or a whole pointing record. Each phrase that's reported is one fault, with that line's number and time. Each fault gets one row, as anchored or as unanchored, and the summary's counts agree with the rows, records and damaged lines. Each table is in order of time.
+- **Anchors.** An anchored fault has the latest of the records that were read at or before its time, and that record is at most two seconds older. An unanchored fault has no such record.
+- **Errors.** A record's eight numbers are the ones in its line, each in its place, and a whole record is refused only if a difference overflows. Each error is the actual value minus the commanded one, in floating point, and each cell is under its own heading. An age is rounded to the nearest millisecond.
+- **Damage is never passed over.** A line that isn't blank is damaged exactly if no time was read from it, or it's meant as a pointing record and was refused. Each damaged line is named on standard error, and the exit code is 1 exactly if there is one. A time that's read is the one that the line starts with.
+
+Only tested:
+- reading the phrase table, and that a good table is accepted
+- cutting the log into lines, and passing each one on
+- that a good time is accepted, if it has a space for its `T` or has no offset
+- which record is chosen, and how faults are ordered, when times are equal
+- rounding angles and rates, and laying out the cells as text
+- the exit codes 2 and 3
+
+The whole report, standard error and the exit code are compared with a slow model, on generated tables and logs.
+
+Checked on each run: the search library checks the tables that it builds, which its proofs rely on. The report checks that a fault's phrase is in the table and that an anchored fault has a time. Those are the only places where this program's own code can panic, short of running out of memory.
+
+Damage that leaves a well-formed line can't be noticed, such as a changed digit, or a record that's cut off inside its last number.
 
 The records and faults are kept in memory. A 70 MB log of twelve hours, with 10,000 phrases, took half a second and 140 MB.
