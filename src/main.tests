@@ -116,3 +116,29 @@ test "a table that's refused says why" with scenarios {
       == CommandResult { exit_code: 2, stderr: "faultsort: phrase table: {why}\n" }
   })
 }
+
+// This is what `cat a.log b.log` gives if a.log has no last line ending.
+test "lines that ran together keep their own faults and times, and are named" with scenarios {
+  input = """
+    2027-01-06T23:00:00Z POINT cmd 1 2 3 4 act 1 2 3 4
+    2027-01-06T23:00:01Z encoder glitch2027-01-06T23:00:40Z az drive fault
+    """
+  stdout = """
+    2 lines (1 damaged), 1 pointing record, 2 faults (1 unanchored)
+
+    Anchored faults (errors are actual minus commanded, in deg and deg/s)
+    time                      line  code  severity  phrase          record     age      az      el  az_err  el_err  az_rate_err  el_rate_err
+    2027-01-06T23:00:01.000Z     2  E200  minor     encoder glitch       1  1.000s  1.0000  2.0000  0.0000  0.0000     0.000000     0.000000
+
+    Unanchored faults (no pointing record in the 2s before)
+    time                      line  code  severity  phrase
+    2027-01-06T23:00:40.000Z     2  D110  major     az drive fault
+
+    """
+  stderr =
+    "faultsort: log line 2: another line has run into it, so no pointing record in it is used\n"
+  with_tool(() => {
+    expect run_command("phrases.csv", input: input)
+      == CommandResult { exit_code: 1, stdout, stderr }
+  })
+}
