@@ -6,6 +6,7 @@
 - **Does a phrase that lost an overlap still hide a shorter one?** Here it doesn't. If A overlaps B and B overlaps C, each longer than the next, and C is clear of A, then A and C are both reported. Dropping C could lose a real fault.
 - **May a phrase match part of a word?** Here it may not, or "panel drive fault" would be reported as "el drive fault". The price is that "drive faulted" needs its own row in the table.
 - **Does any controller put a space before its offset?** Here a time ends at the space, so the event `2027-01-06 23:00:00 +0200 drive fault` is read as 23:00 UTC, with no warning. A pointing record written that way is named as damaged.
+- **Do events ever quote a time?** Here they may, after a space or a punctuation mark. So if a line ends in one of those and loses its line ending, as in `brakes set.2027-01-06T23:00:40Z drive fault`, the fault gets the earlier line's time, with no warning. If events never quote a time, every time could start a line.
 
 ## Rules that must always hold
 1. No fault is lost or listed twice. Each is either tied to a pointing record or listed as unanchored.
@@ -27,7 +28,8 @@
 - A line is taken for a pointing record if its first word after the time is `POINT`, or if it contains `POINT cmd`, however those are spaced. If it's malformed it anchors nothing, so a fault may be tied to an earlier record that's still recent enough.
 - A record's numbers and their differences have to be finite, and have no other limits.
 - A pointing record that's whole isn't searched for phrases.
-- A line ends at LF or CR LF. A CR by itself is read as a space.
+- A line ends at LF or CR LF. A CR by itself is read as a space, unless a time follows it, which makes two lines that ran together.
+- A time that runs into a line is known by its shape, from the year to the seconds, even if there's no such date. Lines that ran together count as one, and share its number.
 - Blank lines are skipped. Bytes in the log that aren't UTF-8 don't stop a line from being searched.
 - Angles are printed to 4 decimal places, rates to 6 and ages to 3. A half rounds away from zero, so -283.03125 gives -283.0313, and a number that rounds to zero has no sign.
 - Angles and rates are rounded from their floating-point values, so a half that a float can't hold goes to the side that it was stored on: 0.00015 gives 0.0001.

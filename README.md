@@ -41,6 +41,8 @@ A time is RFC 3339. It may have a space for its `T`, its offset may also be writ
 
 A line with no time, or with a malformed pointing record, is *damaged*. It's named on standard error, and still searched for faults. A fault with no time is unanchored.
 
+A line is also damaged if another has run into it, as when a line ending is lost. It shows by a time that has no space or punctuation mark before it. The faults in each part get that part's own time, and no pointing record in the line is used.
+
 | Exit code | Meaning |
 |-|-|
 | 0 | The report was printed, with or without faults. |
@@ -52,14 +54,14 @@ A line with no time, or with a malformed pointing record, is *damaged*. It's nam
 These hold for every run that prints its report. They start from the table's rows and the log's lines, and end at the cells of the printed tables.
 
 - **Phrases.** Each phrase that's reported is in its line as whole words, and no two of them overlap. Every other whole-word occurrence of a phrase overlaps a reported one that has more characters, or has as many and starts no later.
-- **No fault is lost or listed twice.** Every line is searched, apart from its time, unless it's blank or a whole pointing record. Each phrase that's reported is one fault, with that line's number and time. Each fault gets one row, as anchored or as unanchored, and the summary's counts agree with the rows, records and damaged lines. Each table is in order of time.
+- **No fault is lost or listed twice.** Every line is searched, apart from its time, unless it's blank or a whole pointing record. Each phrase that's reported is one fault, with that line's number and time. Lines that ran together are searched one by one, each with its own time. Each fault gets one row, as anchored or as unanchored, and the summary's counts agree with the rows, records and damaged lines. Each table is in order of time.
 - **Anchors.** An anchored fault has the latest of the records that were read at or before its time, and that record is at most two seconds older. An unanchored fault has no such record.
 - **Errors.** A record's eight numbers are the ones in its line, each in its place, and a whole record is refused only if a difference overflows. Each error is the actual value minus the commanded one, in floating point, and each cell is under its own heading. An age is rounded to the nearest millisecond.
-- **Damage is never passed over.** A line that isn't blank is damaged exactly if no time was read from it, or it's meant as a pointing record and was refused. Each damaged line is named on standard error, and the exit code is 1 exactly if there is one. A time that's read is the one that the line starts with.
+- **Damage is never passed over.** A line that isn't blank is damaged exactly if another was seen to run into it, no time was read from it, or it's meant as a pointing record and was refused. Each damaged line is named on standard error, and the exit code is 1 exactly if there is one. A time that's read is the one that the line starts with.
 
 Only tested:
 - reading the phrase table, and that a good table is accepted
-- cutting the log into lines, and passing each one on
+- cutting the log into lines, passing each one on, and seeing that one has run into another
 - that a good time is accepted, if it has a space for its `T` or has no offset
 - which record is chosen, and how faults are ordered, when times are equal
 - rounding angles and rates, and laying out the cells as text

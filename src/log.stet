@@ -3,10 +3,12 @@ import time
 import ./anchor { Fault }
 import ./finder { Finder }
 import ./pointing { Record }
+import ./run_on
 
 pub table Damage | message: Str {
   no_time        | "no time can be read at the start of the line"
   bad_record     | "not used as a pointing record: expected TIME POINT cmd, 4 numbers, act, 4 numbers"
+  run_on         | "another line has run into it, so no pointing record in it is used"
 }
 
 pub data DamagedLine { line: Int, damage: Damage }
@@ -28,9 +30,12 @@ pub fn ControllerLog.new() -> ControllerLog {
 
 pub fn ControllerLog.add_line(edit self, bytes: [u8], searcher: Finder) {
   spec is_blank = bytes.utf8_lossy().is_blank()
+  spec run_on_lines = run_on.split(bytes.utf8_lossy().trim_start())
+  spec is_run_on = not is_blank and run_on_lines.size > 1
   spec read_time = split_time(bytes.utf8_lossy()).0
   spec rest = split_time(bytes.utf8_lossy()).1
-  spec is_record_line = not is_blank and read_time is not none and pointing.is_meant_as_record(rest)
+  spec is_record_line =
+    not is_blank and not is_run_on and read_time is not none and pointing.is_meant_as_record(rest)
   spec read_record = if is_record_line and read_time is some(moment) {
     pointing.parse_record((old @line_count) + 1, moment, rest)
   } else {
@@ -46,17 +51,22 @@ pub fn ControllerLog.add_line(edit self, bytes: [u8], searcher: Finder) {
   )
 
   // Any other line is searched, and each phrase that's found is one fault, with the line's time.
+  // Lines that ran together are searched one by one.
   claim @faults
     == if is_blank or read_record is not none {
       old @faults
+    } else if is_run_on {
+      old @faults + run_on_lines.flat_map(part => faults_in(part, @line_count, searcher))
     } else {
-      old @faults + searcher.find(rest)
-        .map(hit => Fault { line: @line_count, time: read_time, phrase: hit.phrase })
+      old @faults + faults_in(bytes.utf8_lossy(), @line_count, searcher)
     }
 
-  // A line is noted as damaged exactly if its time or its record can't be read.
+  // A line is noted as damaged exactly if another ran into it, or its time or its record can't be
+  // read.
   claim @damaged
-    == if not is_blank and read_time is none {
+    == if is_run_on {
+      old @damaged + [DamagedLine { line: @line_count, damage: :run_on }]
+    } else if not is_blank and read_time is none {
       old @damaged + [DamagedLine { line: @line_count, damage: :no_time }]
     } else if is_record_line and read_record is none {
       old @damaged + [DamagedLine { line: @line_count, damage: :bad_record }]
@@ -80,6 +90,13 @@ pub fn ControllerLog.add_line(edit self, bytes: [u8], searcher: Finder) {
   whole = bytes.utf8_lossy()
   if whole.is_blank() { return }
 
+  parts = run_on.split(whole.trim_start())
+  if parts.size > 1 {
+    @damaged.push(DamagedLine { line, damage: :run_on })
+    @faults += parts.flat_map(part => faults_in(part, line, searcher))
+    return
+  }
+
   (stamp, text) = split_time(whole)
   match stamp {
     none => @damaged.push(DamagedLine { line, damage: :no_time })
@@ -94,9 +111,15 @@ pub fn ControllerLog.add_line(edit self, bytes: [u8], searcher: Finder) {
   }
 
   // A damaged line is searched too, since it may still name a fault.
-  for hit in searcher.find(text) {
-    @faults.push(Fault { line, time: stamp, phrase: hit.phrase })
-  }
+  @faults += faults_in(whole, line, searcher)
+}
+
+fn faults_in(text: Str, line: Int, searcher: Finder) -> List<Fault> {
+  claim result == searcher.find(split_time(text).1)
+    .map(hit => Fault { line, time: split_time(text).0, phrase: hit.phrase })
+
+  (stamp, event) = split_time(text)
+  searcher.find(event).map(hit => Fault { line, time: stamp, phrase: hit.phrase })
 }
 
 // A stamp with no offset is UTC, and what's finer than a microsecond is dropped.

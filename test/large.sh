@@ -27,6 +27,13 @@ awk 'BEGIN {
 [ "$(grep -c ' major ' out)" = 86400 ]
 [ "$(grep -c -e '-0.0120  *0.0010  *-0.011900  *-0.000100$' out)" = 74160 ]
 
+# The same night with its line endings lost is one damaged line, and each fault keeps its time.
+awk '/ major / { print $1, $3 }' out | sort > times
+code=0
+tr -d '\n' < night.log | "$PROGRAM" phrases.csv > out || code=$?
+[ "$code" = 1 ]
+awk '/ major / { print $1, $3 }' out | sort | cmp - times
+
 awk 'BEGIN {
   printf "2027-01-06T00:00:00Z"
   for (n = 0; n < 300000; n++) printf " unit 7 fault latched"
