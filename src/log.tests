@@ -75,8 +75,13 @@ test "a malformed offset isn't taken for UTC" {
   expect micros("2017-01-01T00:00:00{offset}") is none
 }
 
-test "an offset after a space is part of the event" {
-  expect micros("2017-01-01 00:00:00 +0200") == new_year
+test "an offset after a space makes the line damaged, and isn't taken for UTC" {
+  expect micros("2017-01-01 00:00:00{each(" ", " \t")}{each("+0200", "-03:30")}") is none
+}
+
+test "a signed number may start an event where it leaves no doubt about the time" {
+  start = each("00:00:00 +12 V", "00:00:00 -5000", "00:00:00 +0000", "00:00:00Z +0200")
+  expect micros("2017-01-01 {start}") == new_year
 }
 
 test "a leap second is read as the second after it" {
