@@ -140,6 +140,15 @@ fn split_time(line: Str) -> (Moment?, Str) {
       and (result.1.is_empty() or result.1[0].is_space())
   }
 
+  // A time is never read if the next word could be its offset, and would make it another time. A
+  // word as short as the "+12" of "+12 V" isn't taken for one.
+  claim if result.0 is some(moment) and result.1.words().first() is some(word) and word.size > 3 {
+    stamp = line.trim_start().bytes[..line.trim_start().size - result.1.size]
+    if time.parsed_timestamp(stamp + word) is some((seconds, nanos, _)) {
+      moment.micros() == seconds * 1_000_000 + nanos / 1000
+    }
+  }
+
   // A first word that's a time is always read as one.
   claim every moment: Moment {
     if time.parse(line.trim_start().bytes[..line.trim_start().bytes.word_end(0)]) == some(moment) {
