@@ -5,7 +5,7 @@
 - **Should an azimuth error wrap at north?** SPEC.md asks for the componentwise difference, and on a mount with a cable wrap, 0° and 360° are different places. So it doesn't: commanded 359.99° and actual 0.01° give -359.98°.
 - **Does a phrase that lost an overlap still hide a shorter one?** Here it doesn't. If A overlaps B and B overlaps C, each longer than the next, and C is clear of A, then A and C are both reported. Dropping C could lose a real fault.
 - **May a phrase match part of a word?** Here it may not, or "panel drive fault" would be reported as "el drive fault". The price is that "drive faulted" needs its own row in the table.
-- **Does any controller put a space before its offset?** Here a time ends at the space, so the event `2027-01-06 23:00:00 +0200 drive fault` is read as 23:00 UTC, with no warning. A pointing record written that way is named as damaged.
+- **Does any controller put a space before its offset, or name its zone?** Here `2027-01-06 23:00:00 +0200 drive fault` is damaged, and its fault has no time, since `+0200` could be part of the event. `CET`, `PM` and a short `+02` can't be told from event text such as `ACU` or `+12 V`, so such an event is read as UTC, with no warning. A pointing record written in any of these ways is named as damaged.
 - **Do events ever quote a time?** Here they may, after a space or a punctuation mark. So if a line ends in one of those and loses its line ending, as in `brakes set.2027-01-06T23:00:40Z drive fault`, the fault gets the earlier line's time, with no warning. If events never quote a time, every time could start a line.
 
 ## Rules that must always hold

@@ -37,7 +37,7 @@ Each line starts with a time, and is a pointing record or a free-text event. Lin
     2027-01-06T23:14:05.000Z POINT cmd 181.25 45.1 0.015 -0.002 act 181.238 45.101 0.0031 -0.0021
     2027-01-06T23:14:05.400Z ACU: AZ drive fault latched, brakes set
 
-A time is RFC 3339. It may have a space for its `T`, its offset may also be written as `+0200` or `+02`, and it's UTC if it has no offset. `cmd` (commanded) and `act` (actual) are each followed by azimuth and elevation in degrees, and then their rates in degrees a second.
+A time is RFC 3339. It may have a space for its `T`, its offset may also be written as `+0200` or `+02`, and it's UTC if it has no offset. An offset can't follow a space: `23:00:00 +0200` isn't read as a time. `cmd` (commanded) and `act` (actual) are each followed by azimuth and elevation in degrees, and then their rates in degrees a second.
 
 A line with no time, or with a malformed pointing record, is *damaged*. It's named on standard error, and still searched for faults. A fault with no time is unanchored.
 
@@ -57,7 +57,7 @@ These hold for every run that prints its report. They start from the table's row
 - **No fault is lost or listed twice.** Every line is searched, apart from its time, unless it's blank or a whole pointing record. Each phrase that's reported is one fault, with that line's number and time. Lines that ran together are searched one by one, each with its own time. Each fault gets one row, as anchored or as unanchored, and the summary's counts agree with the rows, records and damaged lines. Each table is in order of time.
 - **Anchors.** An anchored fault has the latest of the records that were read at or before its time, and that record is at most two seconds older. An unanchored fault has no such record.
 - **Errors.** A record's eight numbers are the ones in its line, each in its place, and a whole record is refused only if a difference overflows. Each error is the actual value minus the commanded one, in floating point, and each cell is under its own heading. An age is rounded to the nearest millisecond.
-- **Damage is never passed over.** A line that isn't blank is damaged exactly if another was seen to run into it, no time was read from it, or it's meant as a pointing record and was refused. Each damaged line is named on standard error, and the exit code is 1 exactly if there is one. A time that's read is the one that the line starts with.
+- **Damage is never passed over.** A line that isn't blank is damaged exactly if another was seen to run into it, no time was read from it, or it's meant as a pointing record and was refused. Each damaged line is named on standard error, and the exit code is 1 exactly if there is one. A time that's read is the one that the line starts with, and isn't followed by a space and a different offset such as `+0200`.
 
 Only tested:
 - reading the phrase table, and that a good table is accepted

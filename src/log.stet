@@ -144,7 +144,9 @@ fn split_time(line: Str) -> (Moment?, Str) {
   // word as short as the "+12" of "+12 V" isn't taken for one.
   claim if result.0 is some(moment) and result.1.words().first() is some(word) and word.size > 3 {
     stamp = line.trim_start().bytes[..line.trim_start().size - result.1.size]
-    if time.parsed_timestamp(stamp + word) is some((seconds, nanos, _)) {
+    if time.parse(stamp) is none
+        and time.is_valid_timestamp(stamp + word)
+        and time.parsed_timestamp(stamp + word) is some((seconds, nanos, _)) {
       moment.micros() == seconds * 1_000_000 + nanos / 1000
     }
   }
@@ -160,9 +162,20 @@ fn split_time(line: Str) -> (Moment?, Str) {
   var end = word_end(text, 0)
   if end < text.size and time.Date.parse(text[..end]) is not none { end = word_end(text, end + 1) }
 
-  stamp = text[..end]
-  moment = time.parse(stamp) else time.parse("{stamp}Z")
-  if moment is none { (none, text) } else { (moment, text[end..]) }
+  (stamp, rest) = (text[..end], text[end..])
+  moment = time.parse(stamp) else time_without_offset(stamp, rest)
+  if moment is none { (none, text) } else { (moment, rest) }
+}
+
+// Reads the stamp as UTC, unless the rest starts with what could be another offset. That could as
+// well be part of the event, so the time is then unknown.
+fn time_without_offset(stamp: Str, rest: Str) -> Moment? {
+  utc = try time.parse("{stamp}Z")
+  if rest.words().first() is some(word) and word.size > "+hh".size {
+    if time.parse("{stamp}{word}") is some(local) and local != utc { return none }
+  }
+
+  utc
 }
 
 const spaces = ascii_set_where(c => c.is_space())
