@@ -142,3 +142,13 @@ test "lines that ran together keep their own faults and times, and are named" wi
       == CommandResult { exit_code: 1, stdout, stderr }
   })
 }
+
+// Text that's pasted from a manual or a web page often has these.
+test "a no-break space in the table or the log doesn't hide a fault" with scenarios {
+  expected = CommandResult { stdout: sample_report.utf8_lossy() }
+  with_tool(() => {
+    write_file("pasted.csv", sample_phrases.replace("latched", "latched\u{a0}"))
+    expect run_command("pasted.csv night.log") == expected
+    expect run_command("phrases.csv", input: sample_log.replace(" ", "\u{a0}")) == expected
+  })
+}
