@@ -32,6 +32,8 @@ table Word | text: Str {
 table Gap | text: Str {
   space   | " "
   wide    | " \t"
+  unseen  | "\u{a0}"
+  typeset | "\u{2009} \u{202f}\u{3000}"
   comma   | ","
   under   | "_"
   nothing | ""
@@ -81,6 +83,7 @@ table BadTime | text: Str {
 table Blank | text: Str {
   empty     | ""
   spaces    | " \t"
+  unseen    | "\u{a0}"
 }
 
 type Line =
@@ -177,7 +180,11 @@ fn Line.complaint(self) -> Text? {
 }
 
 fn squeezed(text: Str) -> Text {
-  var squeezed = text.replace("\t", " ")
+  var squeezed = ""
+  for c in text.chars {
+    squeezed.push_char(if c.is_space() { ' ' } else { c })
+  }
+
   while squeezed.contains("  ") { squeezed = squeezed.replace("  ", " ") }
   copy squeezed.trim()
 }
@@ -268,9 +275,10 @@ fn model_report(lines: [Line], phrases: [Text]) -> List<Text> {
 }
 
 // Runs the program, and compares all that it prints, and its exit code, with the model's.
-fn compare(phrases: [Text], lines: [Line], line_end: Str) {
+fn compare(typed_phrases: [Text], lines: [Line], line_end: Str) {
+  phrases = typed_phrases.map(phrase => squeezed(phrase))
   var table_text = "code,severity,phrase\n", input = List<u8>(), complaints = ""
-  for row, phrase in phrases { table_text += "C{row},S{row},\"{phrase}\"\n" }
+  for row, phrase in typed_phrases { table_text += "C{row},S{row},\"{phrase}\"\n" }
   for at, line in lines {
     input += concat([line.logged(phrases), line_end])
     if line.complaint() is some(why) { complaints += "faultsort: log line {at + 1}: {why}\n" }
@@ -296,10 +304,12 @@ test "the report matches the model, with any table" (
 ) with scenarios {
   var phrases = List<Text>()
   for words in [first] + others {
-    phrase = squeezed(words.map(((word, gap)) => "{word.text}{gap.text}").join(""))
+    phrase = words.map(((word, gap)) => "{word.text}{gap.text}").join("")
 
     // A table that repeats a phrase is refused, which phrases.tests covers.
-    if not phrases.any(other => other.equals_no_case_ascii(phrase)) { phrases.push(phrase) }
+    if not phrases.any(other => squeezed(other).equals_no_case_ascii(squeezed(phrase))) {
+      phrases.push(phrase)
+    }
   }
 
   compare(phrases, lines, "\r\n")
