@@ -23,6 +23,7 @@
 - A table is refused if it has no phrases, a blank code, severity or phrase, or the same phrase twice. Phrases may share a code.
 - Of several pointing records with the same time, the last in the log is used. A record with the fault's own time counts even if it comes after the fault in the log.
 - Faults with the same time keep the log's order, and those with no time come last.
+- In the table and the log, each of Unicode's spaces, such as the no-break space, is read as an ordinary one.
 - A time has to be followed by a space, a tab or the end of the line.
 - Times are read to the microsecond, and finer digits are dropped. A leap second is read as the second after it. It can only be at 23:59:60 UTC on June 30 or December 31, and any other second 60 makes the line damaged.
 - A line is taken for a pointing record if its first word after the time is `POINT`, or if it contains `POINT cmd`, however those are spaced. If it's malformed it anchors nothing, so a fault may be tied to an earlier record that's still recent enough.

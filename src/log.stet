@@ -4,6 +4,7 @@ import ./anchor { Fault }
 import ./finder { Finder }
 import ./pointing { Record }
 import ./run_on
+import ./spacing
 
 pub table Damage | message: Str {
   no_time        | "no time can be read at the start of the line"
@@ -29,11 +30,12 @@ pub fn ControllerLog.new() -> ControllerLog {
 }
 
 pub fn ControllerLog.add_line(edit self, bytes: [u8], searcher: Finder) {
-  spec is_blank = bytes.utf8_lossy().is_blank()
-  spec run_on_lines = run_on.split(bytes.utf8_lossy().trim_start())
+  spec logged = spacing.plain(bytes.utf8_lossy())
+  spec is_blank = logged.is_blank()
+  spec run_on_lines = run_on.split(logged.trim_start())
   spec is_run_on = not is_blank and run_on_lines.size > 1
-  spec read_time = split_time(bytes.utf8_lossy()).0
-  spec rest = split_time(bytes.utf8_lossy()).1
+  spec read_time = split_time(logged).0
+  spec rest = split_time(logged).1
   spec is_record_line =
     not is_blank and not is_run_on and read_time is not none and pointing.is_meant_as_record(rest)
   spec read_record = if is_record_line and read_time is some(moment) {
@@ -58,7 +60,7 @@ pub fn ControllerLog.add_line(edit self, bytes: [u8], searcher: Finder) {
     } else if is_run_on {
       old @faults + run_on_lines.flat_map(part => faults_in(part, @line_count, searcher))
     } else {
-      old @faults + faults_in(bytes.utf8_lossy(), @line_count, searcher)
+      old @faults + faults_in(logged, @line_count, searcher)
     }
 
   // A line is noted as damaged exactly if another ran into it, or its time or its record can't be
@@ -87,7 +89,7 @@ pub fn ControllerLog.add_line(edit self, bytes: [u8], searcher: Finder) {
 
   @line_count += 1
   line = @line_count
-  whole = bytes.utf8_lossy()
+  whole = spacing.plain(bytes.utf8_lossy())
   if whole.is_blank() { return }
 
   parts = run_on.split(whole.trim_start())

@@ -1,5 +1,6 @@
 // The engineer's table of fault phrases.
 import csv
+import ./spacing
 
 pub data Phrase { code: Text, severity: Text, text: Text }
 
@@ -43,7 +44,7 @@ pub fn single_spaced(text: Str) -> Text {
 // Reads CSV whose header names the columns code, severity and phrase.
 pub fn read_table(text: Str) -> List<Phrase> {
   var phrases = List<Phrase>(), first_lines = Map<Text, Int>()
-  for (line, row) in read_rows(text) {
+  for (line, row) in read_rows(spacing.plain(text)) {
     if row.code.is_blank() { fail TableError.blank_cell(line, "code") }
     if row.severity.is_blank() { fail TableError.blank_cell(line, "severity") }
     if row.text.is_blank() { fail TableError.blank_cell(line, "phrase") }

@@ -16,6 +16,7 @@ test "a blank cell is refused" {
   expect read_table("{header} ,minor,drive fault") fails :blank_cell(2, "code")
   expect read_table("{header}D1,,drive fault") fails :blank_cell(2, "severity")
   expect read_table("{header}\nD1,minor, ") fails :blank_cell(3, "phrase")
+  expect read_table("{header}D1,minor,\u{a0}") fails :blank_cell(2, "phrase")
 }
 
 test "a phrase can't be given twice, even in another case or spacing" {
