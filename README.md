@@ -29,7 +29,7 @@ It's a CSV file with a header. Codes and severities are any text that you like, 
     D100,minor,drive fault
     D111,critical,az drive fault latched
 
-A phrase matches whole words within one line, whatever their spacing and the case of A to Z. Where phrases overlap, even in part, only the longest is reported.
+A phrase matches whole words within one line, whatever their spacing and the case of A to Z. A word is a run of ASCII letters and digits. Where phrases overlap, even in part, only the longest is reported.
 
 ## The log
 Each line starts with a time, and is a pointing record or a free-text event. Lines needn't be in order.
@@ -51,17 +51,18 @@ A line is also damaged if another has run into it, as when a line ending is lost
 | 3 | The report couldn't be written. |
 
 ## What's proved
-These hold for every run that prints its report. They start from the table's rows and the log's lines, and end at the cells of the printed tables.
+These hold for every run that prints its report. They start from the table's rows and the log's lines, and end at the cells of the printed tables. Times are compared as they're read: to the microsecond, and with a leap second as the second after it.
 
 - **Phrases.** Each phrase that's reported is in its line as whole words, and no two of them overlap. Every other whole-word occurrence of a phrase overlaps a reported one that has more characters, or has as many and starts no later.
 - **No fault is lost or listed twice.** Every line is searched, apart from its time, unless it's blank or a whole pointing record. Each phrase that's reported is one fault, with that line's number and time. Lines that ran together are searched one by one, each with its own time. Each fault gets one row, as anchored or as unanchored, and the summary's counts agree with the rows, records and damaged lines. Each table is in order of time.
 - **Anchors.** An anchored fault has the latest of the records that were read at or before its time, and that record is at most two seconds older. An unanchored fault has no such record.
 - **Errors.** A record's eight numbers are the ones in its line, each in its place, and a whole record is refused only if a difference overflows. Each error is the actual value minus the commanded one, in floating point, and each cell is under its own heading. An age is rounded to the nearest millisecond.
-- **Damage is never passed over.** A line that isn't blank is damaged exactly if another was seen to run into it, no time was read from it, or it's meant as a pointing record and was refused. Each damaged line is named on standard error, and the exit code is 1 exactly if there is one. A time that's read is the one that the line starts with, and isn't followed by a space and a different offset such as `+0200`.
+- **Damaged lines.** A line that isn't blank is damaged exactly if another was seen to run into it, no time was read from it, or it was refused as a pointing record. A line is tried as a record if its text starts with the word `POINT`, or has `POINT cmd` in it. Each damaged line is named on standard error, and the exit code is 1 exactly if there is one. A time that's read is the one that the line starts with, and isn't followed by a space and a different offset such as `+0200`.
 
 Only tested:
 - reading the phrase table, and that a good table is accepted
 - cutting the log into lines, passing each one on, and seeing that one has run into another
+- which characters count as spaces, beyond ASCII's
 - that a good time is accepted, if it has a space for its `T` or has no offset
 - which record is chosen, and how faults are ordered, when times are equal
 - rounding angles and rates, and laying out the cells as text
@@ -71,6 +72,8 @@ The whole report, standard error and the exit code are compared with a slow mode
 
 Checked on each run: the search library checks the tables that it builds, which its proofs rely on. The report checks that a fault's phrase is in the table and that an anchored fault has a time. Those are the only places where this program's own code can panic, short of running out of memory.
 
-Damage that leaves a well-formed line can't be noticed, such as a changed digit, or a record that's cut off inside its last number.
+Damage that leaves a well-formed line isn't noticed. That includes a changed digit, a record that's cut off inside its last number, a record whose word `POINT` is garbled, and a line ending that's lost after a space or a punctuation mark.
+
+Remove a terminal's color codes from the log first. They end in a letter, so they hide a phrase that comes straight after one.
 
 The records and faults are kept in memory. A 70 MB log of twelve hours, with 10,000 phrases, took half a second and 140 MB.
