@@ -8,7 +8,7 @@
 - **Does any controller put a space before its offset, or name its zone?** Here `2027-01-06 23:00:00 +0200 drive fault` is damaged, and its fault has no time, since `+0200` could be part of the event. `CET`, `PM` and a short `+02` can't be told from event text such as `ACU` or `+12 V`, so such an event is read as UTC, with no warning. A pointing record written in any of these ways is named as damaged.
 - **Do events ever quote a time?** Here they may, after a space or a punctuation mark. So if a line ends in one of those and loses its line ending, as in `brakes set.2027-01-06T23:00:40Z drive fault`, the fault gets the earlier line's time, with no warning. If events never quote a time, every time could start a line.
 - **Can a log have a terminal's color codes?** Here they're ordinary text. `ESC[31m` ends in a letter, so `ESC[31maz drive fault` is reported as "drive fault", and `ESC[31mencoder glitch` not at all, with no warning. They could be removed as each line is read.
-- **Does any event quote `cmd … act …` with their numbers?** Here one may, so a record whose word `POINT` is garbled or in lower case is taken for an event, with no warning. Its faults get an earlier record or none. If no event does, such a line could be named as damaged.
+- **Does any event quote `cmd … act …` with their numbers?** Here one may, so a record whose word `POINT` is garbled or in lower case is taken for an event, with no warning. The faults just after it get an earlier record or none. If no event does, such a line could be named as damaged.
 - **Do leap seconds matter?** Here 23:59:60.5 is read as 00:00:00.5, so a fault then can be tied to a record from 00:00:00.4, which is after it. An age across a leap second is a second short. Getting those right takes a list of leap seconds.
 - **May a phrase's cell hold a line break?** Here it may, as CSV allows, and it's read as a space. So two stray quotes on different rows join those rows into one phrase that never matches, with no warning. Such a table could be refused.
 

@@ -69,6 +69,7 @@ pub fn tie(faults: [Fault], records: [Record]) -> Findings {
         == in_order[..done].count(found => found == one)
     }
 
+    // No fault that's still to come is earlier than one that's listed, so the order holds.
     invariant every tied in anchored {
       every later in in_order[done..] { not is_before(later, tied.fault) }
     }

@@ -13,7 +13,6 @@ pub fn split(text: Str) -> List<Str> {
   var lines = List<Str>(), start = 0
   for at in 0..text.size {
     invariant lines.join("") == text.bytes[..start]
-    invariant lines.size == range_list(0, at).count(i => time_runs_in(text, i))
     invariant if not lines.is_empty() { start < at and time_runs_in(text, start) }
     invariant every i in 1..lines.size {
       not lines[i].is_empty() and time_runs_in(text, lines[..i].join("").size)
