@@ -152,3 +152,56 @@ test "a no-break space in the table or the log doesn't hide a fault" with scenar
     expect run_command("phrases.csv", input: sample_log.replace(" ", "\u{a0}")) == expected
   })
 }
+
+const esc = "\u{1b}"
+
+// A log that's captured from a console has these.
+test "color codes hide no fault and no record, and a line of them is blank" with scenarios {
+  input = """
+    {esc}[32m2027-01-06T23:14:05Z POINT cmd 181.25 45.1 0.015 -0.002 act 181.238 45.101 0.0031 -0.0021{esc}[0m
+    2027-01-06T23:14:05.4Z {esc}[31maz drive fault{esc}[0m
+    {esc}[0m{esc}[K
+    {esc}[2m2027-01-06T23:14:06Z{esc}[m {esc}[1;33mencoder gl{esc}[38:5:196m{esc}[Kitch
+
+    """
+  stdout = """
+    4 lines (0 damaged), 1 pointing record, 2 faults (0 unanchored)
+
+    Anchored faults (errors are actual minus commanded, in deg and deg/s)
+    time                      line  code  severity  phrase          record     age        az       el   az_err  el_err  az_rate_err  el_rate_err
+    2027-01-06T23:14:05.400Z     2  D110  major     az drive fault       1  0.400s  181.2380  45.1010  -0.0120  0.0010    -0.011900    -0.000100
+    2027-01-06T23:14:06.000Z     4  E200  minor     encoder glitch       1  1.000s  181.2380  45.1010  -0.0120  0.0010    -0.011900    -0.000100
+
+    Unanchored faults (no pointing record in the 2s before)
+    none
+
+    """
+  with_tool(() => {
+    expect run_command("phrases.csv", input: input) == CommandResult { stdout }
+  })
+}
+
+test "a line with any other ESC is named once, and its fault keeps its time" with scenarios {
+  input = """
+    2027-01-06T23:14:05Z POINT cmd 181.25 45.1 0.015 -0.002 act 181.238 45.101 0.0031 -0.0021
+    2027-01-06T23:14:05.5Z {esc}[2J {esc}[31mel drive fault{esc}[0m {esc}[3
+
+    """
+  stdout = """
+    2 lines (1 damaged), 1 pointing record, 1 fault (0 unanchored)
+
+    Anchored faults (errors are actual minus commanded, in deg and deg/s)
+    time                      line  code  severity  phrase          record     age        az       el   az_err  el_err  az_rate_err  el_rate_err
+    2027-01-06T23:14:05.500Z     2  D120  major     el drive fault       1  0.500s  181.2380  45.1010  -0.0120  0.0010    -0.011900    -0.000100
+
+    Unanchored faults (no pointing record in the 2s before)
+    none
+
+    """
+  stderr =
+    "faultsort: log line 2: it has an ESC that doesn't start a color code, and may hide a fault\n"
+  with_tool(() => {
+    expect run_command("phrases.csv", input: input)
+      == CommandResult { exit_code: 1, stdout, stderr }
+  })
+}
