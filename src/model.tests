@@ -41,8 +41,16 @@ table Gap | text: Str {
 
 type Words = List<(Word, Gap)> where 1 <= it.size <= 3
 
+// None of these is a color code.
+table Escape | text: Str {
+  alone      | "\u{1b}"
+  clear      | "\u{1b}[2J"
+  torn       | "\u{1b}[3"
+  private    | "\u{1b}[?1m"
+}
+
 // A piece of an event is a word, or the phrase in some row of the table.
-type Piece = word(Word) | row(u8) | gap(Gap) | not_utf8
+type Piece = word(Word) | row(u8) | gap(Gap) | not_utf8 | escape(Escape)
 
 table Zone | minutes: Int | suffix: Str {
   utc      | 0            | "Z"
@@ -141,6 +149,7 @@ fn event_bytes(pieces: [Piece], phrases: [Text]) -> List<u8> {
       :row(row) => bytes.extend(phrases[Int(row) % phrases.size].upper_ascii())
       :gap(gap) => bytes.extend(gap.text)
       :not_utf8 => bytes.push(0xff)
+      :escape(escape) => bytes.extend(escape.text)
     }
   }
 
@@ -175,6 +184,8 @@ fn Line.complaint(self) -> Text? {
     :torn_record(_, _) =>
       "not used as a pointing record: expected TIME POINT cmd, 4 numbers, act, 4 numbers"
     :untimed(_, _) | :untimed_record(_) => "no time can be read at the start of the line"
+    :event(_, pieces) if pieces.any(piece => piece is :escape(_)) =>
+      "it has an ESC that doesn't start a color code, and may hide a fault"
     :event(_, _) | :pointing(_, _) | :blank(_) => none
   }
 }
@@ -274,18 +285,23 @@ fn model_report(lines: [Line], phrases: [Text]) -> List<Text> {
   report + model_table(header, unanchored)
 }
 
+fn table_of(phrases: [Text]) -> Text {
+  var text = "code,severity,phrase\n"
+  for row, phrase in phrases { text += "C{row},S{row},\"{phrase}\"\n" }
+  text
+}
+
 // Runs the program, and compares all that it prints, and its exit code, with the model's.
 fn compare(typed_phrases: [Text], lines: [Line], line_end: Str) {
   phrases = typed_phrases.map(phrase => squeezed(phrase))
-  var table_text = "code,severity,phrase\n", input = List<u8>(), complaints = ""
-  for row, phrase in typed_phrases { table_text += "C{row},S{row},\"{phrase}\"\n" }
+  var input = List<u8>(), complaints = ""
   for at, line in lines {
     input += concat([line.logged(phrases), line_end])
     if line.complaint() is some(why) { complaints += "faultsort: log line {at + 1}: {why}\n" }
   }
 
   scenarios.run(program.main, autostart: false, () => {
-    write_file("phrases.csv", table_text)
+    write_file("phrases.csv", table_of(typed_phrases))
     run = run_command("phrases.csv", input: input)
     expect run.stdout.lines().map(line => squeezed(line)) == model_report(lines, phrases)
     expect run.stderr == complaints
@@ -313,4 +329,53 @@ test "the report matches the model, with any table" (
   }
 
   compare(phrases, lines, "\r\n")
+}
+
+type Parameter = u8 where it is '0'..='9' | ':' | ';'
+
+// A color code, and how many of the log's bytes come between it and the one before.
+data Color { after: u8, parameters: List<Parameter>, erases: Bool }
+
+// Goes round the colors until the log ends, so a code can land between any two bytes.
+fn colored(log: [u8], colors: [Color]) -> List<u8> {
+  var bytes = List<u8>(), at = 0
+  loop {
+    for color in colors {
+      end = min(at + color.after, log.size)
+      bytes.extend(log[at..end])
+      if end == log.size { return bytes }
+      bytes += concat(["\u{1b}[", color.parameters, if color.erases { "K" } else { "m" }])
+      at = end
+    }
+
+    if at == log.size { return bytes }
+    bytes.push(log[at])
+    at += 1
+  }
+}
+
+table Start | text: Str {
+  plain     | ""
+  marked    | "\u{feff}"
+  twice     | "\u{feff}\u{feff}"
+}
+
+test "color codes anywhere in a log's lines change nothing that's printed" (
+  start: Start,
+  lines: List<(Line, Bool)>,
+  colors: List<Color>,
+) with scenarios {
+  var log = concat([start.text])
+  for (line, has_cr) in lines {
+    logged = line.logged(tangled_phrases)
+    if not logged.has(0x1b) {
+      log += concat([logged, if has_cr { "\r\n" } else { "\n" }])
+    }
+  }
+
+  scenarios.run(program.main, autostart: false, () => {
+    write_file("phrases.csv", table_of(tangled_phrases))
+    expect run_command("phrases.csv", input: colored(log, colors))
+      == run_command("phrases.csv", input: log)
+  })
 }
