@@ -7,7 +7,6 @@
 - **May a phrase match part of a word?** Here it may not, or "panel drive fault" would be reported as "el drive fault". The price is that "drive faulted" needs its own row in the table.
 - **Does any controller put a space before its offset, or name its zone?** Here `2027-01-06 23:00:00 +0200 drive fault` is damaged, and its fault has no time, since `+0200` could be part of the event. `CET`, `PM` and a short `+02` can't be told from event text such as `ACU` or `+12 V`, so such an event is read as UTC, with no warning. A pointing record written in any of these ways is named as damaged.
 - **Do events ever quote a time?** Here they may, after a space or a punctuation mark. So if a line ends in one of those and loses its line ending, as in `brakes set.2027-01-06T23:00:40Z drive fault`, the fault gets the earlier line's time, with no warning. If events never quote a time, every time could start a line.
-- **Can a log have a terminal's color codes?** Here they're ordinary text. `ESC[31m` ends in a letter, so `ESC[31maz drive fault` is reported as "drive fault", and `ESC[31mencoder glitch` not at all, with no warning. They could be removed as each line is read.
 - **Does any event quote `cmd … act …` with their numbers?** Here one may, so a record whose word `POINT` is garbled or in lower case is taken for an event, with no warning. The faults just after it get an earlier record or none. If no event does, such a line could be named as damaged.
 - **Do leap seconds matter?** Here 23:59:60.5 is read as 00:00:00.5, so a fault then can be tied to a record from 00:00:00.4, which is after it. An age across a leap second is a second short. Getting those right takes a list of leap seconds.
 - **May a phrase's cell hold a line break?** Here it may, as CSV allows, and it's read as a space. So two stray quotes on different rows join those rows into one phrase that never matches, with no warning. Such a table could be refused.
@@ -19,6 +18,7 @@
 4. A fault is unanchored only if it has no such record.
 5. Each pointing error is actual minus commanded, component by component.
 6. A line that can't be read is never passed over in silence.
+7. Adding color codes anywhere in the lines of a log that has no ESC never changes the report, the warnings or the exit code.
 
 ## Other rules
 - Of two overlapping phrases with the same number of characters, the one that starts first is reported.
@@ -35,6 +35,9 @@
 - A pointing record that's whole isn't searched for phrases.
 - A line ends at LF or CR LF. A CR by itself is read as a space, unless a time follows it, which makes two lines that ran together.
 - A time that runs into a line is known by its shape, from the year to the seconds, even if there's no such date. Lines that ran together count as one, and share its number.
-- Blank lines are skipped. Bytes in the log that aren't UTF-8 don't stop a line from being searched.
+- Color codes are removed in one pass, so a code that only appears when another is removed stays, and damages its line.
+- A damaged line is named once, for the first of these that it has: another line in it, no time, a malformed record, a stray ESC.
+- Blank lines are skipped, but counted. A line that has only color codes is blank, even if it's the last and has no line ending.
+- Bytes in the log that aren't UTF-8 don't stop a line from being searched.
 - Angles are printed to 4 decimal places, rates to 6 and ages to 3. A half rounds away from zero, so -283.03125 gives -283.0313, and a number that rounds to zero has no sign.
 - Angles and rates are rounded from their floating-point values, so a half that a float can't hold goes to the side that it was stored on: 0.00015 gives 0.0001.

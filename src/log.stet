@@ -1,6 +1,7 @@
 // Collects the pointing records and the faults of a controller's log, a line at a time.
 import time
 import ./anchor { Fault }
+import ./color
 import ./finder { Finder }
 import ./pointing { Record }
 import ./run_on
@@ -10,6 +11,7 @@ pub table Damage | message: Str {
   no_time        | "no time can be read at the start of the line"
   bad_record     | "not used as a pointing record: expected TIME POINT cmd, 4 numbers, act, 4 numbers"
   run_on         | "another line has run into it, so no pointing record in it is used"
+  stray_esc      | "it has an ESC that doesn't start a color code, and may hide a fault"
 }
 
 pub data DamagedLine { line: Int, damage: Damage }
@@ -29,8 +31,9 @@ pub fn ControllerLog.new() -> ControllerLog {
   ControllerLog {}
 }
 
+// Takes a line as it was logged, with any color codes or byte-order mark.
 pub fn ControllerLog.add_line(edit self, bytes: [u8], searcher: Finder) {
-  spec logged = spacing.plain(bytes.utf8_lossy())
+  spec logged = line_text(bytes, is_first: (old @line_count) == 0)
   spec is_blank = logged.is_blank()
   spec run_on_lines = run_on.split(logged.trim_start())
   spec is_run_on = not is_blank and run_on_lines.size > 1
@@ -63,8 +66,8 @@ pub fn ControllerLog.add_line(edit self, bytes: [u8], searcher: Finder) {
       old @faults + faults_in(logged, @line_count, searcher)
     }
 
-  // A line is noted as damaged exactly if another ran into it, or its time or its record can't be
-  // read.
+  // A line is noted as damaged, once, exactly if another ran into it, its time or its record can't
+  // be read, or an ESC is left in it.
   claim @damaged
     == if is_run_on {
       old @damaged + [DamagedLine { line: @line_count, damage: :run_on }]
@@ -72,6 +75,8 @@ pub fn ControllerLog.add_line(edit self, bytes: [u8], searcher: Finder) {
       old @damaged + [DamagedLine { line: @line_count, damage: :no_time }]
     } else if is_record_line and read_record is none {
       old @damaged + [DamagedLine { line: @line_count, damage: :bad_record }]
+    } else if not is_blank and not is_record_line and logged.has(color.esc) {
+      old @damaged + [DamagedLine { line: @line_count, damage: :stray_esc }]
     } else {
       old @damaged
     }
@@ -89,7 +94,7 @@ pub fn ControllerLog.add_line(edit self, bytes: [u8], searcher: Finder) {
 
   @line_count += 1
   line = @line_count
-  whole = spacing.plain(bytes.utf8_lossy())
+  whole = line_text(bytes, is_first: line == 1)
   if whole.is_blank() { return }
 
   parts = run_on.split(whole.trim_start())
@@ -109,11 +114,25 @@ pub fn ControllerLog.add_line(edit self, bytes: [u8], searcher: Finder) {
       }
 
       @damaged.push(DamagedLine { line, damage: :bad_record })
+    } else if whole.has(color.esc) {
+      @damaged.push(DamagedLine { line, damage: :stray_esc })
     }
   }
 
   // A damaged line is searched too, since it may still name a fault.
   @faults += faults_in(whole, line, searcher)
+}
+
+// The color codes go first, so that they can't change how anything else is read.
+fn line_text(bytes: [u8], is_first: Bool) -> Text {
+  // Most lines have none, and needn't be copied.
+  text = if bytes.has(color.esc) {
+    color.remove_codes(bytes).utf8_lossy()
+  } else {
+    bytes.utf8_lossy()
+  }
+
+  spacing.plain(if is_first { text.trim_prefix("\u{feff}") } else { text })
 }
 
 fn faults_in(text: Str, line: Int, searcher: Finder) -> List<Fault> {

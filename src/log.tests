@@ -174,3 +174,12 @@ test "a time that an event quotes doesn't start a line" {
   expect timed_faults(log) == [at("2027-01-06T23:00:00Z")]
   expect log.damaged.is_empty()
 }
+
+test "a line with a stray ESC and other damage is named once, for the other damage" {
+  (line, damage) = each(
+    ("\u{1b}", Damage.no_time),
+    ("2027-01-06T23:00:00Z POINT {states}\u{1b}", Damage.bad_record),
+    ("\u{1b}[2J2027-01-06T23:00:00Z drive fault", Damage.run_on),
+  )
+  expect read(line).damaged == [DamagedLine { line: 1, damage }]
+}

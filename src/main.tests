@@ -205,3 +205,15 @@ test "a line with any other ESC is named once, and its fault keeps its time" wit
       == CommandResult { exit_code: 1, stdout, stderr }
   })
 }
+
+test "a color code may be at any byte of a line, even in a byte-order mark" with scenarios {
+  log = "\u{feff}2027-01-06T23:14:05Z az\u{a0}drive fault\r\n".bytes
+  with_tool(() => {
+    expected = run_command("phrases.csv", input: log)
+    expect expected.exit_code == 0 and expected.stdout.contains("D110")
+    for at in 0..log.size {
+      expect run_command("phrases.csv", input: concat([log[..at], "{esc}[0m", log[at..]]))
+        == expected
+    }
+  })
+}
