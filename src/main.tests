@@ -217,3 +217,34 @@ test "a color code may be at any byte of a line, even in a byte-order mark" with
     }
   })
 }
+
+const bad_record =
+  "not used as a pointing record: expected TIME POINT cmd, 4 numbers, act, 4 numbers"
+
+test "a record whose word POINT is garbled is named, and still searched" with scenarios {
+  input = """
+    2027-01-06T23:14:04Z POINT cmd 181.25 45.1 0.015 -0.002 act 181.238 45.101 0.0031 -0.0021
+    2027-01-06T23:14:05Z P0INT cmd 181.5 45.2 0.015 -0.002 act 181.1 45.25 0 0
+    2027-01-06T23:14:05.1Z point cmd 181.5 45.2 0.015 -0.002 act 181.1 45.25 0 0
+    2027-01-06T23:14:05.2Z POINTcmd 181.5 45.2 0.015 -0.002 act 181.1 45.25 0 0 encoder glitch
+    2027-01-06T23:14:05.4Z az drive fault
+
+    """
+  stdout = """
+    5 lines (3 damaged), 1 pointing record, 2 faults (0 unanchored)
+
+    Anchored faults (errors are actual minus commanded, in deg and deg/s)
+    time                      line  code  severity  phrase          record     age        az       el   az_err  el_err  az_rate_err  el_rate_err
+    2027-01-06T23:14:05.200Z     4  E200  minor     encoder glitch       1  1.200s  181.2380  45.1010  -0.0120  0.0010    -0.011900    -0.000100
+    2027-01-06T23:14:05.400Z     5  D110  major     az drive fault       1  1.400s  181.2380  45.1010  -0.0120  0.0010    -0.011900    -0.000100
+
+    Unanchored faults (no pointing record in the 2s before)
+    none
+
+    """
+  stderr = [2, 3, 4].map(line => "faultsort: log line {line}: {bad_record}\n").join("")
+  with_tool(() => {
+    expect run_command("phrases.csv", input: input)
+      == CommandResult { exit_code: 1, stdout, stderr }
+  })
+}
