@@ -183,3 +183,33 @@ test "a line with a stray ESC and other damage is named once, for the other dama
   )
   expect read(line).damaged == [DamagedLine { line: 1, damage }]
 }
+
+// Returns each text that has one character changed, added or dropped, at `place`.
+fn garbled(text: Str, place: Size) -> List<List<u8>> {
+  characters =
+    List.filled_by(256, byte => concat([[u8(byte)]])) + [concat(["é"]), concat(["\u{a0}"])]
+  var texts = List<List<u8>>()
+  for dropped in 0..=min(1, text.size - place) {
+    for added in characters + [[]] {
+      texts.push(concat([text.bytes[..place], added, text.bytes[place + dropped..]]))
+    }
+  }
+
+  texts
+}
+
+test "a record with any one character changed, added or dropped is read, or else named" {
+  record = each(
+    "2027-01-06T23:00:00Z POINT {states}",
+    "2027-01-06 23:00:00.5\tPOINT  cmd 181.25 +45 .5 -2e-3 act\t181.2 45. 0 -0.0021",
+  )
+  for place in 0..=record.size {
+    unnoticed = garbled(record, place)
+      .first_where(text => {
+        log = read(text)
+        log.records.is_empty() and log.damaged.is_empty()
+      })
+      ?.utf8_lossy()
+    expect unnoticed is none
+  }
+}

@@ -94,10 +94,20 @@ table Blank | text: Str {
   unseen    | "\u{a0}"
 }
 
+// Each of these stands where a record has "POINT cmd".
+table BadStart | text: Str {
+  garbled      | "P0INT cmd"
+  lower_case   | "point cmd"
+  joined       | "POINTcmd"
+  prefixed     | "SETPOINT cmd"
+  lost         | ""
+}
+
 type Line =
   | event(Stamp, List<Piece>)
   | pointing(Stamp, Reading)
   | torn_record(Stamp, List<Piece>)
+  | garbled_record(Stamp, BadStart, Reading, List<Piece>)
   | untimed(BadTime, List<Piece>)
   | untimed_record(Reading)
   | blank(Blank)
@@ -159,6 +169,7 @@ fn event_bytes(pieces: [Piece], phrases: [Text]) -> List<u8> {
 fn Line.stamp(self) -> Stamp? {
   match self {
     :event(stamp, _) | :pointing(stamp, _) | :torn_record(stamp, _) => stamp
+    :garbled_record(stamp, _, _, _) => stamp
     :untimed(_, _) | :untimed_record(_) | :blank(_) => none
   }
 }
@@ -169,6 +180,8 @@ fn Line.text(self, phrases: [Text]) -> List<u8> {
     :event(_, pieces) => event_bytes(pieces, phrases)
     :pointing(_, reading) | :untimed_record(reading) => concat([reading.logged()])
     :torn_record(_, pieces) => concat(["POINT cmd 1 2 ", event_bytes(pieces, phrases)])
+    :garbled_record(_, start, reading, pieces) =>
+      concat([reading.logged().replace("POINT cmd", start.text), " ", event_bytes(pieces, phrases)])
     :untimed(bad, pieces) => concat([bad.text, event_bytes(pieces, phrases), "."])
     :blank(blank) => concat([blank.text])
   }
@@ -181,7 +194,7 @@ fn Line.logged(self, phrases: [Text]) -> List<u8> {
 
 fn Line.complaint(self) -> Text? {
   match self {
-    :torn_record(_, _) =>
+    :torn_record(_, _) | :garbled_record(_, _, _, _) =>
       "not used as a pointing record: expected TIME POINT cmd, 4 numbers, act, 4 numbers"
     :untimed(_, _) | :untimed_record(_) => "no time can be read at the start of the line"
     :event(_, pieces) if pieces.any(piece => piece is :escape(_)) =>
