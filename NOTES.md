@@ -7,7 +7,6 @@
 - **May a phrase match part of a word?** Here it may not, or "panel drive fault" would be reported as "el drive fault". The price is that "drive faulted" needs its own row in the table.
 - **Does any controller put a space before its offset, or name its zone?** Here `2027-01-06 23:00:00 +0200 drive fault` is damaged, and its fault has no time, since `+0200` could be part of the event. `CET`, `PM` and a short `+02` can't be told from event text such as `ACU` or `+12 V`, so such an event is read as UTC, with no warning. A pointing record written in any of these ways is named as damaged.
 - **Do events ever quote a time?** Here they may, after a space or a punctuation mark. So if a line ends in one of those and loses its line ending, as in `brakes set.2027-01-06T23:00:40Z drive fault`, the fault gets the earlier line's time, with no warning. If events never quote a time, every time could start a line.
-- **Does any event quote `cmd … act …` with their numbers?** Here one may, so a record whose word `POINT` is garbled or in lower case is taken for an event, with no warning. The faults just after it get an earlier record or none. If no event does, such a line could be named as damaged.
 - **Do leap seconds matter?** Here 23:59:60.5 is read as 00:00:00.5, so a fault then can be tied to a record from 00:00:00.4, which is after it. An age across a leap second is a second short. Getting those right takes a list of leap seconds.
 - **May a phrase's cell hold a line break?** Here it may, as CSV allows, and it's read as a space. So two stray quotes on different rows join those rows into one phrase that never matches, with no warning. Such a table could be refused.
 
@@ -19,6 +18,7 @@
 5. Each pointing error is actual minus commanded, component by component.
 6. A line that can't be read is never passed over in silence.
 7. Adding color codes anywhere in the lines of a log that has no ESC never changes the report, the warnings or the exit code.
+8. A pointing record with any one character changed, added or dropped is either still read as a record or named as damaged.
 
 ## Other rules
 - Of two overlapping phrases with the same number of characters, the one that starts first is reported.
@@ -30,7 +30,7 @@
 - In the table and the log, each of Unicode's spaces, such as the no-break space, is read as an ordinary one.
 - A time has to be followed by a space, a tab or the end of the line. One with no offset may be followed by `+0000`, which leaves no doubt about it.
 - Times are read to the microsecond, and finer digits are dropped. A leap second is read as the second after it. It can only be at 23:59:60 UTC on June 30 or December 31, and any other second 60 makes the line damaged.
-- A line is taken for a pointing record if its first word after the time is `POINT`, or if it contains `POINT cmd`, however those are spaced. If it's malformed it anchors nothing, so a fault may be tied to an earlier record that's still recent enough.
+- A line is taken for a pointing record if its first word after the time is `POINT`, if it contains `POINT cmd`, or if it has the word `act` with four numbers straight before it and four straight after, however those are spaced. If it's malformed it anchors nothing, so a fault may be tied to an earlier record that's still recent enough.
 - A record's numbers and their differences have to be finite, and have no other limits.
 - A pointing record that's whole isn't searched for phrases.
 - A line ends at LF or CR LF. A CR by itself is read as a space, unless a time follows it, which makes two lines that ran together.

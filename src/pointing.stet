@@ -16,12 +16,20 @@ pub fn Record.error(self) -> State {
   @actual - @commanded
 }
 
-// The text starts with the word POINT, or has "POINT cmd" in it, however that's spaced.
+// The text starts with the word POINT, has "POINT cmd" in it, or has the word act with four numbers
+// on each side, however those are spaced.
 pub spec fn is_meant_as_record(text: Str) -> Bool {
   words = text.word_list()
   (words.size > 0 and words[0] == "POINT") or any at in 1..words.size {
-    words[at - 1].ends_with("POINT") and words[at].starts_with("cmd")
+    (words[at - 1].ends_with("POINT") and words[at].starts_with("cmd"))
+      or (words[at] == "act"
+        and has_four_numbers(words, at - 4)
+        and has_four_numbers(words, at + 1))
   }
+}
+
+spec fn has_four_numbers(words: [List<u8>], first: Int) -> Bool {
+  0 <= first <= words.size - 4 and every at in first..first + 4 { words[at].to_float() is not none }
 }
 
 // Tells whether a line's text after its time is meant as a pointing record, even a damaged one
@@ -33,14 +41,22 @@ pub fn is_record(text: Str) -> Bool {
 
   // Most events are ruled out here, without being split into words.
   proof contains_word_endings(text, "POINT")
-  if not text.contains("POINT") { return false }
+  proof contains_word_endings(text, "act")
+  if not text.contains("POINT") and not text.contains("act") { return false }
 
   words = text.words().list()
   for at in 1..words.size {
     if words[at - 1].ends_with("POINT") and words[at].starts_with("cmd") { return true }
+    if words[at] == "act" and is_between_states(words, at) { return true }
   }
 
   false
+}
+
+fn is_between_states(words: [Str], at: Int) -> Bool {
+  4 <= at < words.size - 4
+    and parse_state(words[at - 4..at]) is not none
+    and parse_state(words[at + 1..at + 5]) is not none
 }
 
 proof fn contains_word_endings(text: [u8], ending: [u8]) {

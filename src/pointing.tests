@@ -23,6 +23,8 @@ test "a damaged record is recognized, but not read" {
     "ACU: stow pi2027-01-06T23:00:00Z POINT cmd 1 2 3 4 act 1 2 3 4",
     "ACU: stow pi2027-01-06T23:00:00Z POINT  cmd 1 2 3 4 act 1 2 3 4",
     "ACU: stow pi2027-01-06T23:00:00Z\tPOINT\tcmd\t1\t2\t3\t4\tact\t1\t2\t3\t4",
+    "1 2 3 4 act 1 2 3 4",
+    "act 0 1e3 -2 +3 .4\tact  1 2 3 4 5 stow",
     "POINT cmd 1 2 3 4 act 1 2 3",
     "POINT cmd 1 2 3 4 act 1 2 3 4 5",
     "POINT act 1 2 3 4 cmd 1 2 3 4",
@@ -36,4 +38,18 @@ test "a damaged record is recognized, but not read" {
 
 test "other text isn't a record" {
   expect not is_record(each("", "POINTING lost", "point source", "set POINT"))
+}
+
+test "the word act marks a record only with four numbers on each side" {
+  text = each(
+    "2 3 4 act 1 2 3 4",
+    "axes 1 2 3 act 4 5 6 7",
+    "1 2 3 4 act 1 2 3",
+    "1 2 3 4 act 1 2 3 4V",
+    "1 2 3 4 and act 1 2 3 4",
+    "1 2 3 4 react 1 2 3 4",
+    "1 2 3 4 ACT 1 2 3 4",
+    "1,2,3,4 act 1,2,3,4",
+  )
+  expect not is_record(text)
 }
