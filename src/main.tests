@@ -248,3 +248,48 @@ test "a record whose word POINT is garbled is named, and still searched" with sc
       == CommandResult { exit_code: 1, stdout, stderr }
   })
 }
+
+test "a table whose rows were joined by two stray quotes is refused" with scenarios {
+  (rows, why) = each(
+    (
+      "W300,major,wind stow\nD100,minor,\"drive fault\nE200,minor,encoder glitch\"\n",
+      "line 3: the phrase has a line break in it, so look for a stray quote",
+    ),
+    (
+      "\"D100,minor,drive fault\nE200\",minor,encoder glitch\n",
+      "line 2: the code has a line break in it, so look for a stray quote",
+    ),
+  )
+  with_tool(() => {
+    write_file("bad.csv", "code,severity,phrase\n{rows}")
+    expect run_command("bad.csv", input: "2027-01-06T23:14:04Z drive fault\n")
+      == CommandResult { exit_code: 2, stderr: "faultsort: phrase table: {why}\n" }
+  })
+}
+
+test "a table's other columns may hold line breaks" with scenarios {
+  table_text = """
+    code,severity,phrase,note
+    D100,minor,drive fault,"Reset the drive.
+    Then check the brakes."
+    E200,minor,encoder glitch,
+
+    """
+  stdout = """
+    1 line (0 damaged), 0 pointing records, 2 faults (2 unanchored)
+
+    Anchored faults (errors are actual minus commanded, in deg and deg/s)
+    none
+
+    Unanchored faults (no pointing record in the 2s before)
+    time                      line  code  severity  phrase
+    2027-01-06T23:14:04.000Z     1  D100  minor     drive fault
+    2027-01-06T23:14:04.000Z     1  E200  minor     encoder glitch
+
+    """
+  with_tool(() => {
+    write_file("notes.csv", table_text)
+    expect run_command("notes.csv", input: "2027-01-06T23:14:04Z drive fault, encoder glitch\n")
+      == CommandResult { stdout }
+  })
+}
