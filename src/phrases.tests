@@ -37,3 +37,37 @@ test "phrases may share a code" {
   rows = read_table("{header}D1,minor,drive fault\nD1,minor,drive faulted")
   expect rows.map(row => row.code) == ["D1", "D1"]
 }
+
+test "no two stray quotes can lose a row in silence" {
+  text = "{header}D1,minor,drive fault\nE2,minor,glitch\r\n\nW3,major,wind stow\n"
+  for second in 0..=text.size {
+    for first in 0..=second {
+      quoted = "{text[..first]}\"{text[first..second]}\"{text[second..]}"
+      rows = read_table(quoted) catch _ { continue }
+      expect (quoted, rows.size) == (quoted, 3)
+    }
+  }
+}
+
+// Returns the lines that the message of a table's refusal names.
+fn refused_lines(text: Str) -> List<Int> {
+  _ = read_table(text) catch e {
+    return e.message().split_text("line ").filter_map(rest => rest.cut_in(after_number).0.to_int())
+  }
+
+  []
+}
+
+const after_number = ascii_set(" :,")
+
+test "a line break anywhere in a code, a severity or a phrase is refused, with its row's line" {
+  var cells: List<Text> = ["D 1", "a b", "c d"]
+  (column, place, line_break) = (each(0..3), each(0..=3), each("\n", "\r", "\r\n"))
+  cells[column].insert(place, line_break)
+
+  // A CR is the only one that can be in a cell with no quotes.
+  if line_break != "\r" or each(true, false) { cells[column] = "\"{cells[column]}\"" }
+  text =
+    "note,code,severity,phrase,more\n\"a\nb\",E2,minor,glitch,\n\n\"c\nd\",{cells.join(",")},\n"
+  expect refused_lines(text).has(5)
+}
