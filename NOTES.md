@@ -8,7 +8,6 @@
 - **Does any controller put a space before its offset, or name its zone?** Here `2027-01-06 23:00:00 +0200 drive fault` is damaged, and its fault has no time, since `+0200` could be part of the event. `CET`, `PM` and a short `+02` can't be told from event text such as `ACU` or `+12 V`, so such an event is read as UTC, with no warning. A pointing record written in any of these ways is named as damaged.
 - **Do events ever quote a time?** Here they may, after a space or a punctuation mark. So if a line ends in one of those and loses its line ending, as in `brakes set.2027-01-06T23:00:40Z drive fault`, the fault gets the earlier line's time, with no warning. If events never quote a time, every time could start a line.
 - **Do leap seconds matter?** Here 23:59:60.5 is read as 00:00:00.5, so a fault then can be tied to a record from 00:00:00.4, which is after it. An age across a leap second is a second short. Getting those right takes a list of leap seconds.
-- **May a phrase's cell hold a line break?** Here it may, as CSV allows, and it's read as a space. So two stray quotes on different rows join those rows into one phrase that never matches, with no warning. Such a table could be refused.
 
 ## Rules that must always hold
 1. No fault is lost or listed twice. Each is either tied to a pointing record or listed as unanchored.
@@ -25,6 +24,7 @@
 - A word is a run of ASCII letters and digits, so "ACU_fault" has the word "fault".
 - A phrase that appears twice in a line is two faults.
 - A table is refused if it has no phrases, a blank code, severity or phrase, or the same phrase twice. Phrases may share a code.
+- A message about a row of the table names the line where that row starts.
 - Of several pointing records with the same time, the last in the log is used. A record with the fault's own time counts even if it comes after the fault in the log.
 - Faults with the same time keep the log's order, and those with no time come last.
 - In the table and the log, each of Unicode's spaces, such as the no-break space, is read as an ordinary one.

@@ -29,6 +29,8 @@ It's a CSV file with a header. Codes and severities are any text that you like, 
     D100,minor,drive fault
     D111,critical,az drive fault latched
 
+A table is refused if a code, a severity or a phrase holds a line break (CR or LF), which is how two stray quotes show. Other columns may hold line breaks, since notes often do. So two stray quotes in such a column aren't noticed, and the rows that they swallow are never searched for.
+
 A phrase matches whole words within one line, whatever their spacing and the case of A to Z. A word is a run of ASCII letters and digits. Where phrases overlap, even in part, only the longest is reported.
 
 ## The log
