@@ -293,3 +293,50 @@ test "a table's other columns may hold line breaks" with scenarios {
       == CommandResult { stdout }
   })
 }
+
+test "an event that has SETPOINT cmd, or act among too few numbers, isn't damaged" with scenarios {
+  input = """
+    2027-01-06T23:14:04Z POINT cmd 181.25 45.1 0.015 -0.002 act 181.238 45.101 0.0031 -0.0021
+    2027-01-06T23:14:04.5Z SETPOINT cmd 3 refused, drive fault
+    2027-01-06T23:14:05Z axes 1 2 3 act 4 5 6 7
+
+    """
+  stdout = """
+    3 lines (0 damaged), 1 pointing record, 1 fault (0 unanchored)
+
+    Anchored faults (errors are actual minus commanded, in deg and deg/s)
+    time                      line  code  severity  phrase       record     age        az       el   az_err  el_err  az_rate_err  el_rate_err
+    2027-01-06T23:14:04.500Z     2  D100  minor     drive fault       1  0.500s  181.2380  45.1010  -0.0120  0.0010    -0.011900    -0.000100
+
+    Unanchored faults (no pointing record in the 2s before)
+    none
+
+    """
+  with_tool(() => {
+    expect run_command("phrases.csv", input: input) == CommandResult { stdout }
+  })
+}
+
+test "POINT as the first word, or POINT cmd after a space, marks a record" with scenarios {
+  input = """
+    2027-01-06T23:14:04Z POINT model reloaded
+    2027-01-06T23:14:05Z ACU: POINT cmd 181.25 drive fault
+
+    """
+  stdout = """
+    2 lines (2 damaged), 0 pointing records, 1 fault (1 unanchored)
+
+    Anchored faults (errors are actual minus commanded, in deg and deg/s)
+    none
+
+    Unanchored faults (no pointing record in the 2s before)
+    time                      line  code  severity  phrase
+    2027-01-06T23:14:05.000Z     2  D100  minor     drive fault
+
+    """
+  stderr = [1, 2].map(line => "faultsort: log line {line}: {bad_record}\n").join("")
+  with_tool(() => {
+    expect run_command("phrases.csv", input: input)
+      == CommandResult { exit_code: 1, stdout, stderr }
+  })
+}
