@@ -24,6 +24,7 @@ table Word | text: Str {
   both     | "az  drive"
   long     | "drive fault"
   other    | "topaz"
+  setpoint | "SETPOINT cmd 3"
   digit    | "7"
   code     | "[E7]"
   degrees  | "°°"

@@ -53,3 +53,17 @@ test "the word act marks a record only with four numbers on each side" {
   )
   expect not is_record(text)
 }
+
+test "POINT cmd marks a record after any character but an ASCII letter" {
+  letters = "ABCDEFGHIJKLMNOPQRSTUVWXYZabcdefghijklmnopqrstuvwxyz"
+  start = each("", "ACU: ", "SET")
+  for code in 0..0x300 {
+    before = Char.of(u32(code)) else continue
+    text = "{start}{before}POINT cmd 3"
+    expect (text, is_record(text)) == (text, not letters.contains("{before}"))
+  }
+}
+
+test "a SETPOINT cmd doesn't hide another sign of a record" {
+  expect is_record(each("SETPOINT cmd 3 POINT cmd", "SETPOINT cmd 1 2 3 4 act 1 2 3 4"))
+}
