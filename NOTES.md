@@ -30,7 +30,7 @@
 - In the table and the log, each of Unicode's spaces, such as the no-break space, is read as an ordinary one.
 - A time has to be followed by a space, a tab or the end of the line. One with no offset may be followed by `+0000`, which leaves no doubt about it.
 - Times are read to the microsecond, and finer digits are dropped. A leap second is read as the second after it. It can only be at 23:59:60 UTC on June 30 or December 31, and any other second 60 makes the line damaged.
-- A line is taken for a pointing record if its first word after the time is `POINT`, if it contains `POINT cmd`, or if it has the word `act` with four numbers straight before it and four straight after, however those are spaced. If it's malformed it anchors nothing, so a fault may be tied to an earlier record that's still recent enough.
+- A line is taken for a pointing record if its first word after the time is `POINT`, if it contains `POINT cmd` with no ASCII letter straight before it, or if it has the word `act` with four numbers straight before it and four straight after, however those are spaced. If it's malformed it anchors nothing, so a fault may be tied to an earlier record that's still recent enough.
 - A record's numbers and their differences have to be finite, and have no other limits.
 - A pointing record that's whole isn't searched for phrases.
 - A line ends at LF or CR LF. A CR by itself is read as a space, unless a time follows it, which makes two lines that ran together.

@@ -61,7 +61,7 @@ These hold for every run that prints its report. They start from the table's row
 - **No fault is lost or listed twice.** Every line is searched, apart from its time, unless it's blank or a whole pointing record. Each phrase that's reported is one fault, with that line's number and time. Lines that were seen to run together are searched one by one, each with its own time. Each fault gets one row, as anchored or as unanchored, and the summary's counts agree with the rows, records and damaged lines. Each table is in order of time.
 - **Anchors.** An anchored fault has the latest of the records that were read at or before its time, and that record is at most two seconds older. An unanchored fault has no such record.
 - **Errors.** A record's eight numbers are the ones in its line, each in its place, and a whole record on a line of its own is refused only if a difference overflows. Each error is the actual value minus the commanded one, in floating point, and each cell is under its own heading. An age is rounded to the nearest millisecond.
-- **Damaged lines.** A line that isn't blank is damaged exactly if another was seen to run into it, no time was read from it, it was refused as a pointing record, or an ESC is left in it. A line is tried as a record if its text starts with the word `POINT`, has `POINT cmd` in it, or has the word `act` with four numbers on each side. Each damaged line is named on standard error, and the exit code is 1 exactly if there is one. A time that's read is the one that the line starts with. One with no offset isn't read as UTC if the next word is an offset such as `+0200`.
+- **Damaged lines.** A line that isn't blank is damaged exactly if another was seen to run into it, no time was read from it, it was refused as a pointing record, or an ESC is left in it. A line is tried as a record if its text starts with the word `POINT`, has `POINT cmd` with no ASCII letter straight before it, or has the word `act` with four numbers on each side. Each damaged line is named on standard error, and the exit code is 1 exactly if there is one. A time that's read is the one that the line starts with. One with no offset isn't read as UTC if the next word is an offset such as `+0200`.
 
 Only tested:
 - reading the phrase table, and that a good table is accepted

@@ -16,16 +16,23 @@ pub fn Record.error(self) -> State {
   @actual - @commanded
 }
 
-// The text starts with the word POINT, has "POINT cmd" in it, or has the word act with four numbers
-// on each side, however those are spaced.
+// The text starts with the word POINT, has "POINT cmd" with no letter straight before it, or has
+// the word act with four numbers on each side, however those are spaced.
 pub spec fn is_meant_as_record(text: Str) -> Bool {
   words = text.word_list()
   (words.size > 0 and words[0] == "POINT") or any at in 1..words.size {
-    (words[at - 1].ends_with("POINT") and words[at].starts_with("cmd"))
+    (has_point_at_end(words[at - 1]) and words[at].starts_with("cmd"))
       or (words[at] == "act"
         and has_four_numbers(words, at - 4)
         and has_four_numbers(words, at + 1))
   }
+}
+
+spec fn has_point_at_end(word: [u8]) -> Bool {
+  word == "POINT"
+    or (word.size > 5
+      and word.ends_with("POINT")
+      and word[word.size - 6] is not 'A'..='Z' | 'a'..='z')
 }
 
 spec fn has_four_numbers(words: [List<u8>], first: Int) -> Bool {
@@ -46,11 +53,17 @@ pub fn is_record(text: Str) -> Bool {
 
   words = text.words().list()
   for at in 1..words.size {
-    if words[at - 1].ends_with("POINT") and words[at].starts_with("cmd") { return true }
+    if ends_in_point(words[at - 1]) and words[at].starts_with("cmd") { return true }
     if words[at] == "act" and is_between_states(words, at) { return true }
   }
 
   false
+}
+
+// A word such as SETPOINT is an event's own.
+fn ends_in_point(word: [u8]) -> Bool {
+  before = word.strip_suffix("POINT") else return false
+  not (before.last() is some(byte) and byte.is_letter())
 }
 
 fn is_between_states(words: [Str], at: Int) -> Bool {
