@@ -57,6 +57,7 @@ A terminal's color codes are removed from each line before anything else is read
 ## What's proved
 These hold for every run that prints its report. They start from the table's rows and the log's lines, and end at the cells of the printed tables. Times are compared as they're read: to the microsecond, and with a leap second as the second after it.
 
+- **Color codes.** A line that has no ESC is read the same with any color codes added to it, anywhere. The rules below are about a line once its codes are removed.
 - **Phrases.** Each phrase that's reported is in its line as whole words, and no two of them overlap. Every other whole-word occurrence of a phrase overlaps a reported one that has more characters, or has as many and starts no later.
 - **No fault is lost or listed twice.** Every line is searched, apart from its time, unless it's blank or a whole pointing record. Each phrase that's reported is one fault, with that line's number and time. Lines that were seen to run together are searched one by one, each with its own time. Each fault gets one row, as anchored or as unanchored, and the summary's counts agree with the rows, records and damaged lines. Each table is in order of time.
 - **Anchors.** An anchored fault has the latest of the records that were read at or before its time, and that record is at most two seconds older. An unanchored fault has no such record.
@@ -66,7 +67,7 @@ These hold for every run that prints its report. They start from the table's row
 Only tested:
 - reading the phrase table, and that a good table is accepted
 - cutting the log into lines, passing each one on, and seeing that one has run into another
-- removing color codes, and a byte-order mark
+- what's removed from a line that has a stray ESC, and dropping a byte-order mark
 - that a record with one character changed, added or dropped is still read, or else named
 - which characters count as spaces, beyond ASCII's
 - that a good time is accepted, if it has a space for its `T` or has no offset

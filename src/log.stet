@@ -135,6 +135,12 @@ fn line_text(bytes: [u8], is_first: Bool) -> Text {
   spacing.plain(if is_first { text.trim_prefix("\u{feff}") } else { text })
 }
 
+// `add_line`'s claims see a line only through its text, so colors can't change what it adds.
+pub proof fn colors_change_nothing(colored: [u8], plain: [u8], is_first: Bool) {
+  require color.is_colored(colored, plain)
+  claim line_text(colored, is_first) == line_text(plain, is_first)
+}
+
 fn faults_in(text: Str, line: Int, searcher: Finder) -> List<Fault> {
   claim result == searcher.find(split_time(text).1)
     .map(hit => Fault { line, time: split_time(text).0, phrase: hit.phrase })

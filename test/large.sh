@@ -27,6 +27,11 @@ awk 'BEGIN {
 [ "$(grep -c ' major ' out)" = 86400 ]
 [ "$(grep -c -e '-0.0120  *0.0010  *-0.011900  *-0.000100$' out)" = 74160 ]
 
+# The same night in color gives the same report.
+awk '{ gsub(/ /, "\033[0m \033[1;31m"); print "\033[32m" $0 "\033[K" }' night.log > colored.log
+"$PROGRAM" phrases.csv colored.log > colored
+cmp colored out
+
 # The same night with its line endings lost is one damaged line, and each fault keeps its time.
 awk '/ major / { print $1, $3 }' out | sort > times
 code=0
