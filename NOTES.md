@@ -1,13 +1,7 @@
 # Notes
 
 ## Open questions
-- **What does a real controller's log look like?** SPEC.md gives no format, so README.md defines one. It speaks both of one pointing record and of "the commanded and actual records". Here one line holds both states, so they always have the same time.
-- **Should an azimuth error wrap at north?** SPEC.md asks for the componentwise difference, and on a mount with a cable wrap, 0° and 360° are different places. So it doesn't: commanded 359.99° and actual 0.01° give -359.98°.
-- **Does a phrase that lost an overlap still hide a shorter one?** Here it doesn't. If A overlaps B and B overlaps C, each longer than the next, and C is clear of A, then A and C are both reported. Dropping C could lose a real fault.
-- **May a phrase match part of a word?** Here it may not, or "panel drive fault" would be reported as "el drive fault". The price is that "drive faulted" needs its own row in the table.
-- **Does any controller put a space before its offset, or name its zone?** Here `2027-01-06 23:00:00 +0200 drive fault` is damaged, and its fault has no time, since `+0200` could be part of the event. `CET`, `PM` and a short `+02` can't be told from event text such as `ACU` or `+12 V`, so such an event is read as UTC, with no warning. A pointing record written in any of these ways is named as damaged.
-- **Do events ever quote a time?** Here they may, after a space or a punctuation mark. So if a line ends in one of those and loses its line ending, as in `brakes set.2027-01-06T23:00:40Z drive fault`, the fault gets the earlier line's time, with no warning. If events never quote a time, every time could start a line.
-- **Do leap seconds matter?** Here 23:59:60.5 is read as 00:00:00.5, so a fault then can be tied to a record from 00:00:00.4, which is after it. An age across a leap second is a second short. Getting those right takes a list of leap seconds.
+None.
 
 ## Rules that must always hold
 1. No fault is lost or listed twice. Each is either tied to a pointing record or listed as unanchored.
@@ -21,7 +15,8 @@
 
 ## Other rules
 - Of two overlapping phrases with the same number of characters, the one that starts first is reported.
-- A word is a run of ASCII letters and digits, so "ACU_fault" has the word "fault".
+- A phrase that lost an overlap hides nothing. If A overlaps B and B overlaps C, each longer than the next, and C is clear of A, then A and C are both reported.
+- A word is a run of ASCII letters and digits, so "ACU_fault" has the word "fault". A phrase never matches part of a word, so "drive faulted" needs its own row in the table.
 - A phrase that appears twice in a line is two faults.
 - A table is refused if it has no phrases, a blank code, severity or phrase, or the same phrase twice. Phrases may share a code.
 - A message about a row of the table names the line where that row starts.
@@ -29,7 +24,7 @@
 - Faults with the same time keep the log's order, and those with no time come last.
 - In the table and the log, each of Unicode's spaces, such as the no-break space, is read as an ordinary one.
 - A time has to be followed by a space, a tab or the end of the line. One with no offset may be followed by `+0000`, which leaves no doubt about it.
-- Times are read to the microsecond, and finer digits are dropped. A leap second is read as the second after it. It can only be at 23:59:60 UTC on June 30 or December 31, and any other second 60 makes the line damaged.
+- Times are read to the microsecond, and finer digits are dropped. A leap second is read as the second after it. It can only be at 23:59:60 UTC on June 30 or December 31, and any other second 60 makes the line damaged. So a fault at 23:59:60.5 can be tied to a record from 00:00:00.4, and an age across a leap second is a second short.
 - A line is taken for a pointing record if its first word after the time is `POINT`, if it contains `POINT cmd` with no ASCII letter straight before it, or if it has the word `act` with four numbers straight before it and four straight after, however those are spaced. If it's malformed it anchors nothing, so a fault may be tied to an earlier record that's still recent enough.
 - A record's numbers and their differences have to be finite, and have no other limits.
 - A pointing record that's whole isn't searched for phrases.

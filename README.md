@@ -20,10 +20,10 @@ time                      line  code  severity  phrase
 2027-01-06T23:14:08.001Z     6  D100  minor     drive fault
 ```
 
-Faults are listed in order of time, in UTC. `line` and `record` are line numbers in the log, `age` is how much older the record is than the fault, and `az` and `el` are the actual position.
+Faults are listed in order of time, in UTC. `line` and `record` are line numbers in the log, `age` is how much older the record is than the fault, and `az` and `el` are the actual position. An azimuth error is the plain difference, with no wrap at north: commanded 359.99° and actual 0.01° give -359.98°.
 
 ## The phrase table
-It's a CSV file with a header. Codes and severities are any text that you like, and other columns are ignored.
+It's a CSV file with a header. Codes and severities are any one line of text, and other columns are ignored.
 
     code,severity,phrase
     D100,minor,drive fault
@@ -39,11 +39,11 @@ Each line starts with a time, and is a pointing record or a free-text event. Lin
     2027-01-06T23:14:05.000Z POINT cmd 181.25 45.1 0.015 -0.002 act 181.238 45.101 0.0031 -0.0021
     2027-01-06T23:14:05.400Z ACU: AZ drive fault latched, brakes set
 
-A time is RFC 3339. It may have a space for its `T`, its offset may also be written as `+0200` or `+02`, and it's UTC if it has no offset. An offset can't follow a space: `23:00:00 +0200` isn't read as a time. `cmd` (commanded) and `act` (actual) are each followed by azimuth and elevation in degrees, and then their rates in degrees a second.
+A time is RFC 3339. It may have a space for its `T`, its offset may also be written as `+0200` or `+02`, and it's UTC if it has no offset. An offset can't follow a space: `23:00:00 +0200` isn't read as a time, so its line is damaged. `CET`, `PM` and a short `+02` after a space are event text, so that time is read as UTC. `cmd` (commanded) and `act` (actual) are each followed by azimuth and elevation in degrees, and then their rates in degrees a second.
 
 A line with no time, or with a malformed pointing record, is *damaged*. It's named on standard error, and still searched for faults. A fault with no time is unanchored.
 
-A line is also damaged if another has run into it, as when a line ending is lost. It shows by a time that has no space or punctuation mark before it. The faults in each part get that part's own time, and no pointing record in the line is used.
+A line is also damaged if another has run into it, as when a line ending is lost. It shows by a time that has no space or punctuation mark before it, since an event may quote a time after one of those. The faults in each part get that part's own time, and no pointing record in the line is used.
 
 A terminal's color codes are removed from each line before anything else is read. A code is ESC, `[`, any run of digits, `;` and `:`, and then `m` or `K`. A line that has an ESC left in it is damaged. It's still searched, and its faults keep its time.
 
@@ -62,7 +62,7 @@ These hold for every run that prints its report. They start from the table's row
 - **No fault is lost or listed twice.** Every line is searched, apart from its time, unless it's blank or a whole pointing record. Each phrase that's reported is one fault, with that line's number and time. Lines that were seen to run together are searched one by one, each with its own time. Each fault gets one row, as anchored or as unanchored, and the summary's counts agree with the rows, records and damaged lines. Each table is in order of time.
 - **Anchors.** An anchored fault has the latest of the records that were read at or before its time, and that record is at most two seconds older. An unanchored fault has no such record.
 - **Errors.** A record's eight numbers are the ones in its line, each in its place, and a whole record on a line of its own is refused only if a difference overflows. Each error is the actual value minus the commanded one, in floating point, and each cell is under its own heading. An age is rounded to the nearest millisecond.
-- **Damaged lines.** A line that isn't blank is damaged exactly if another was seen to run into it, no time was read from it, it was refused as a pointing record, or an ESC is left in it. A line is tried as a record if its text starts with the word `POINT`, has `POINT cmd` with no ASCII letter straight before it, or has the word `act` with four numbers on each side. Each damaged line is named on standard error, and the exit code is 1 exactly if there is one. A time that's read is the one that the line starts with. One with no offset isn't read as UTC if the next word is an offset such as `+0200`.
+- **Damaged lines.** A line that isn't blank is damaged exactly if another was seen to run into it, no time was read from it, it was refused as a pointing record, or it's an event with an ESC left in it. A line is tried as a record if its text starts with the word `POINT`, has `POINT cmd` with no ASCII letter straight before it, or has the word `act` with four numbers on each side. Each damaged line is named on standard error, and the exit code is 1 exactly if there is one. A time that's read is the one that the line starts with. One with no offset isn't read as UTC if the next word is an offset such as `+0200`.
 
 Only tested:
 - reading the phrase table, and that a good table is accepted
@@ -79,6 +79,6 @@ The whole report, standard error and the exit code are compared with a slow mode
 
 Checked on each run: the search library checks the tables that it builds, which its proofs rely on. The report checks that a fault's phrase is in the table and that an anchored fault has a time. Those are the only places where this program's own code can panic, short of running out of memory.
 
-Damage that leaves a well-formed line isn't noticed. That includes a changed digit, a record that's cut off inside its last number, and a line ending that's lost after a space or a punctuation mark.
+Damage that leaves a well-formed line isn't noticed. That includes a changed digit, a record that's cut off inside its last number, and a line ending that's lost after a space or a punctuation mark, which gives the next line's faults the earlier time.
 
 The records and faults are kept in memory. A 70 MB log of twelve hours, with 10,000 phrases, took half a second and 140 MB.
