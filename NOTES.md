@@ -12,16 +12,25 @@ None.
 6. A line that can't be read is never passed over in silence.
 7. Adding color codes anywhere in the lines of a log that has no ESC never changes the report, the warnings or the exit code.
 8. A pointing record with any one character changed, added or dropped is either still read as a record or named as damaged.
+9. A `clear` or `ignore` phrase is never listed or counted as a fault.
+10. Every fault of the ordinary report is in exactly one episode, of its own code, so the episodes' counts add up to the summary's.
 
 ## Other rules
 - Of two overlapping phrases with the same number of characters, the one that starts first is reported.
 - A phrase that lost an overlap hides nothing. If A overlaps B and B overlaps C, each longer than the next, and C is clear of A, then A and C are both reported.
 - A word is a run of ASCII letters and digits, so "ACU_fault" has the word "fault". A phrase never matches part of a word, so "drive faulted" needs its own row in the table.
 - A phrase that appears twice in a line is two faults.
-- A table is refused if it has no phrases, a blank code, severity or phrase, or the same phrase twice. Phrases may share a code.
+- A table is refused if it has the same phrase twice, whatever each counts as, or a blank code, severity or phrase where README.md doesn't allow one. Phrases may share a code.
+- A `clear` row may come before its code's `fault` row. An `ignore` row's code needs no `fault` row.
+- If the header has `counts_as`, each row needs a cell for it, even an empty one.
+- Codes and severities are compared as they're written, apart from the spaces around them, so `d110` isn't `D110`.
 - A message about a row of the table names the line where that row starts.
 - Of several pointing records with the same time, the last in the log is used. A record with the fault's own time counts even if it comes after the fault in the log.
-- Faults with the same time keep the log's order, and those with no time come last.
+- Faults with the same time keep the log's order, and those with no time come last. So do their episodes.
+- A clear on a damaged line counts, if a time was read for it.
+- The gap is compared to the microsecond, so a fault that's 30.000001s after the one before starts a new episode.
+- An episode's errors are compared by their floating-point values, so two that are equal on paper may not tie: 1.1 - 1 is larger than 0.9 - 1.
+- Whole turns don't count toward an azimuth error's size, so 720.1 is smaller than 0.2. An elevation error's size is its plain absolute value.
 - In the table and the log, each of Unicode's spaces, such as the no-break space, is read as an ordinary one.
 - A time has to be followed by a space, a tab or the end of the line. One with no offset may be followed by `+0000`, which leaves no doubt about it.
 - Times are read to the microsecond, and finer digits are dropped. A leap second is read as the second after it. It can only be at 23:59:60 UTC on June 30 or December 31, and any other second 60 makes the line damaged. So a fault at 23:59:60.5 can be tied to a record from 00:00:00.4, and an age across a leap second is a second short.
