@@ -1,13 +1,10 @@
 // Ties each fault to the pointing record just before it.
+import ./log { Mention }
 import ./pointing { Record }
 
 pub const max_age = 2s
 
-pub data Fault {
-  line: Int,
-  time: Moment?,  // none if its line has no time that can be read
-  phrase: Size,   // the phrase's index in the table
-}
+pub type Fault = Mention
 
 pub data Anchored { fault: Fault, record: Record }
   where fault.time is some(time) and record.time <= time

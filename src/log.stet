@@ -1,6 +1,5 @@
-// Collects the pointing records and the faults of a controller's log, a line at a time.
+// Collects the pointing records and the table's phrases in a controller's log, a line at a time.
 import time
-import ./anchor { Fault }
 import ./color
 import ./finder { Finder }
 import ./pointing { Record }
@@ -16,17 +15,24 @@ pub table Damage | message: Str {
 
 pub data DamagedLine { line: Int, damage: Damage }
 
+// One of the table's phrases, where it was found in the log.
+pub data Mention {
+  line: Int,
+  time: Moment?,  // none if its line has no time that can be read
+  phrase: Size,   // the phrase's index in the table
+}
+
 // Only `add_line` can change a log, so its claims hold for each line of every log.
 pub type ControllerLog {
   pub readonly line_count: Int = 0,
   pub readonly records: List<Record> = [],
-  pub readonly faults: List<Fault> = [],
+  pub readonly mentions: List<Mention> = [],  // by line, and then by place in the line
   pub readonly damaged: List<DamagedLine> = [],
 }
 
 pub fn ControllerLog.new() -> ControllerLog {
   claim result.line_count == 0 and result.records.is_empty()
-  claim result.faults.is_empty() and result.damaged.is_empty()
+  claim result.mentions.is_empty() and result.damaged.is_empty()
 
   ControllerLog {}
 }
@@ -55,15 +61,15 @@ pub fn ControllerLog.add_line(edit self, bytes: [u8], searcher: Finder) {
     if read_record is some(record) { old @records + [record] } else { old @records },
   )
 
-  // Any other line is searched, and each phrase that's found is one fault, with the line's time.
+  // Any other line is searched, and each phrase that's found is one mention, with the line's time.
   // Lines that ran together are searched one by one.
-  claim @faults
+  claim @mentions
     == if is_blank or read_record is not none {
-      old @faults
+      old @mentions
     } else if is_run_on {
-      old @faults + run_on_lines.flat_map(part => faults_in(part, @line_count, searcher))
+      old @mentions + run_on_lines.flat_map(part => mentions_in(part, @line_count, searcher))
     } else {
-      old @faults + faults_in(logged, @line_count, searcher)
+      old @mentions + mentions_in(logged, @line_count, searcher)
     }
 
   // A line is noted as damaged, once, exactly if another ran into it, its time or its record can't
@@ -100,7 +106,7 @@ pub fn ControllerLog.add_line(edit self, bytes: [u8], searcher: Finder) {
   parts = run_on.split(whole.trim_start())
   if parts.size > 1 {
     @damaged.push(DamagedLine { line, damage: :run_on })
-    @faults += parts.flat_map(part => faults_in(part, line, searcher))
+    @mentions += parts.flat_map(part => mentions_in(part, line, searcher))
     return
   }
 
@@ -120,7 +126,7 @@ pub fn ControllerLog.add_line(edit self, bytes: [u8], searcher: Finder) {
   }
 
   // A damaged line is searched too, since it may still name a fault.
-  @faults += faults_in(whole, line, searcher)
+  @mentions += mentions_in(whole, line, searcher)
 }
 
 // The color codes go first, so that they can't change how anything else is read.
@@ -141,12 +147,12 @@ pub proof fn colors_change_nothing(colored: [u8], plain: [u8], is_first: Bool) {
   claim line_text(colored, is_first) == line_text(plain, is_first)
 }
 
-fn faults_in(text: Str, line: Int, searcher: Finder) -> List<Fault> {
+fn mentions_in(text: Str, line: Int, searcher: Finder) -> List<Mention> {
   claim result == searcher.find(split_time(text).1)
-    .map(hit => Fault { line, time: split_time(text).0, phrase: hit.phrase })
+    .map(hit => Mention { line, time: split_time(text).0, phrase: hit.phrase })
 
   (stamp, event) = split_time(text)
-  searcher.find(event).map(hit => Fault { line, time: stamp, phrase: hit.phrase })
+  searcher.find(event).map(hit => Mention { line, time: stamp, phrase: hit.phrase })
 }
 
 // A stamp with no offset is UTC, and what's finer than a microsecond is dropped.

@@ -15,7 +15,7 @@ fn at(text: Str) -> Moment { time.parse(text) else panic("it's a time") }
 test "records and events are told apart, and blank lines only count as lines" {
   log = read("2027-01-06T23:00:00Z POINT {states}\n \n2027-01-06T23:00:01Z drive fault")
   expect log.records.map(record => (record.line, record.time)) == [(1, at("2027-01-06T23:00:00Z"))]
-  expect log.faults == [Fault { line: 3, time: at("2027-01-06T23:00:01Z"), phrase: 0 }]
+  expect log.mentions == [Mention { line: 3, time: at("2027-01-06T23:00:01Z"), phrase: 0 }]
   expect log.damaged.is_empty()
 }
 
@@ -26,33 +26,33 @@ test "a time may have an offset or none, and a space for its T" {
     "2027-01-06T23:00:00.25",
     "  2027-01-06 23:00:00.250",
   )
-  expect read("{stamp}\tdrive fault").faults[0].time == at("2027-01-06T23:00:00.25Z")
+  expect read("{stamp}\tdrive fault").mentions[0].time == at("2027-01-06T23:00:00.25Z")
 }
 
 test "a line with no time is damaged, and its fault is kept" {
   start = each("", "é", "2027-01-06", "2027-01-06 é", "2027-02-30T00:00:00Z", "23:00:00")
   log = read("{start} drive fault")
   expect log.damaged == [DamagedLine { line: 1, damage: :no_time }]
-  expect log.faults == [Fault { line: 1, time: none, phrase: 0 }]
+  expect log.mentions == [Mention { line: 1, time: none, phrase: 0 }]
 }
 
 test "a record that's cut short is damaged, and its fault is kept" {
   log = read("2027-01-06T23:00:00Z POINT cmd 1 2 drive fault")
   expect log.records.is_empty()
   expect log.damaged == [DamagedLine { line: 1, damage: :bad_record }]
-  expect log.faults.size == 1
+  expect log.mentions.size == 1
 }
 
 test "bytes that aren't UTF-8 don't hide a fault" {
   log = read(concat(["2027-01-06T23:00:00Z 45", [0xb0], "drive fault"]))
-  expect log.faults.size == 1 and log.damaged.is_empty()
+  expect log.mentions.size == 1 and log.damaged.is_empty()
 }
 
 // Returns the time that's read from a stamp, in microseconds since 1970, or none if it's damaged.
 fn micros(stamp: Str) -> Int? {
   log = read("{stamp} drive fault")
-  expect log.damaged.is_empty() == (log.faults[0].time is not none)
-  log.faults[0].time?.micros()
+  expect log.damaged.is_empty() == (log.mentions[0].time is not none)
+  log.mentions[0].time?.micros()
 }
 
 const new_year = 1_483_228_800_000_000  // 2017-01-01T00:00:00Z, which followed a leap second
@@ -121,7 +121,7 @@ test "a garbled byte anywhere in a time makes the line damaged" {
   place = each(0..29)
   log = read(concat([stamp[..place], [each(0xff, 0xc3, 0)], stamp[place + 1..], " drive fault"]))
   expect log.damaged == [DamagedLine { line: 1, damage: :no_time }]
-  expect log.faults == [Fault { line: 1, time: none, phrase: 0 }]
+  expect log.mentions == [Mention { line: 1, time: none, phrase: 0 }]
 }
 
 // Each of these can stand where a line ending was lost.
@@ -148,7 +148,7 @@ table Entry | text: Text {
   bare      | ""
 }
 
-fn timed_faults(log: ControllerLog) -> List<Moment?> { log.faults.map(fault => fault.time) }
+fn timed_faults(log: ControllerLog) -> List<Moment?> { log.mentions.map(fault => fault.time) }
 
 test "losing line endings loses no fault, changes no fault's time, and is named" (
   first: (Stamp, Entry),

@@ -38,7 +38,7 @@ const unanchored_title: Text =
 
 pub fn render(night: ControllerLog, findings: Findings, phrases: [Phrase]) -> Text {
   // The summary counts as many faults as there are rows.
-  proved require night.faults.size == findings.anchored.size + findings.unanchored.size
+  proved require night.mentions.size == findings.anchored.size + findings.unanchored.size
   claim result
     == summary(night, findings)
       + "\n\n"
@@ -64,14 +64,14 @@ fn summary(night: ControllerLog, findings: Findings) -> Text {
       + " damaged), "
       + counted(night.records.size, "pointing record")
       + ", "
-      + counted(night.faults.size, "fault")
+      + counted(night.mentions.size, "fault")
       + " ("
       + decimal_with_commas(findings.unanchored.size)
       + " unanchored)"
 
   lines = night.line_count.with_noun("line", "lines")
   records = night.records.size.with_noun("pointing record", "pointing records")
-  faults = night.faults.size.with_noun("fault", "faults")
+  faults = night.mentions.size.with_noun("fault", "faults")
   "{lines} ({night.damaged.size.with_commas()} damaged), {records}, "
     + "{faults} ({findings.unanchored.size.with_commas()} unanchored)"
 }
