@@ -4,6 +4,7 @@ import ./pointing { Record }
 
 pub const max_age = 2s
 
+// A mention of a phrase that counts as a fault.
 pub type Fault = Mention
 
 pub data Anchored { fault: Fault, record: Record }

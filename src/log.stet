@@ -2,6 +2,7 @@
 import time
 import ./color
 import ./finder { Finder }
+import ./phrases { Phrase }
 import ./pointing { Record }
 import ./run_on
 import ./spacing
@@ -22,6 +23,10 @@ pub data Mention {
   phrase: Size,   // the phrase's index in the table
 }
 
+pub fn Mention.row(self, rows: [Phrase]) -> read Phrase {
+  rows.get(@phrase) else panic("a mention's phrase is from this table")
+}
+
 // Only `add_line` can change a log, so its claims hold for each line of every log.
 pub type ControllerLog {
   pub readonly line_count: Int = 0,
@@ -35,6 +40,11 @@ pub fn ControllerLog.new() -> ControllerLog {
   claim result.mentions.is_empty() and result.damaged.is_empty()
 
   ControllerLog {}
+}
+
+// Returns the mentions that count as faults, in the log's order.
+pub fn ControllerLog.faults(self, rows: [Phrase]) -> List<Mention> {
+  @mentions.filter(mention => mention.row(rows).counts_as == :fault)
 }
 
 // Takes a line as it was logged, with any color codes or byte-order mark.

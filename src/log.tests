@@ -1,5 +1,3 @@
-import ./phrases { Phrase }
-
 const states = "cmd 1 2 3 4 act 1 2 3 4"
 
 fn read(text: [u8]) -> ControllerLog {

@@ -15,7 +15,7 @@ import ./report
 // Finds the faults in an antenna controller's log, and ties each to the pointing record in the two
 // seconds before it.
 data Options {
-  phrases: cli.File,     // a CSV file with the columns code, severity and phrase
+  phrases: cli.File,     // a CSV file with the columns code, severity, phrase and perhaps counts_as
   log: cli.FileOrDash?,  // the controller's log; standard input if it's - or left out
 }
 
@@ -72,7 +72,7 @@ fn run(options: Options) -> u8 {
 // Names the damaged lines, prints the report and returns the exit code.
 fn publish(night: ControllerLog, rows: [Phrase]) -> u8 {
   claim if succeeds {
-    io.printed() == report.render(night, anchor.tie(night.mentions, night.records), rows).bytes
+    io.printed() == report.render(night, anchor.tie(night.faults(rows), night.records), rows).bytes
   }
 
   // Damage is never passed over in silence, even if the report can't be written.
@@ -90,7 +90,7 @@ fn publish(night: ControllerLog, rows: [Phrase]) -> u8 {
     io.print_error("faultsort: log line {damaged.line}: {damaged.damage.message}")
   }
 
-  findings = anchor.tie(night.mentions, night.records)
+  findings = anchor.tie(night.faults(rows), night.records)
   io.with_stdout(add => add(report.render(night, findings, rows))) catch e {
     fail Failure.write_failed("the report is incomplete: {e}")
   }

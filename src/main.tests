@@ -5,9 +5,23 @@ const sample_phrases: [u8] = embed "../sample/phrases.csv"
 const sample_log: [u8] = embed "../sample/night.log"
 const sample_report: [u8] = embed "../sample/report.txt"
 
+const table_with_clears = """
+  code,severity,phrase,counts_as
+  D100,minor,drive fault,
+  D110,major,az drive fault,fault
+  D110,critical,az drive fault latched,FAULT
+  D110,,az drive fault cleared,clear
+  D110,,az drive reset,Clear
+  E200,minor,encoder glitch,
+  E200,,encoder ok,clear
+  ,,no drive fault,ignore
+
+  """
+
 fn with_tool(scene: fn()) {
   scenarios.run(main, autostart: false, () => {
     write_file("phrases.csv", sample_phrases)
+    write_file("clears.csv", table_with_clears)
     write_file("night.log", sample_log)
     scene()
   })
@@ -109,6 +123,11 @@ test "a table that's refused says why" with scenarios {
   (table_text, why) = each(
     ("code,severity,phrase\n", "the table has no phrases"),
     ("code,severity,phrase\nA,,stall\n", "line 2: the severity is blank"),
+    ("code,severity,phrase,counts_as\n,,stall,ignore\n", "the table has no fault row"),
+    (
+      "code,severity,phrase,counts_as\nA,minor,stall,warning\n",
+      "line 2: counts_as has to be fault, clear, ignore or blank",
+    ),
   )
   with_tool(() => {
     write_file("bad.csv", table_text)
@@ -338,5 +357,56 @@ test "POINT as the first word, or POINT cmd after a space, marks a record" with 
   with_tool(() => {
     expect run_command("phrases.csv", input: input)
       == CommandResult { exit_code: 1, stdout, stderr }
+  })
+}
+
+const night_with_clears = """
+  2027-01-06T23:00:00.000Z selftest: no drive fault
+  2027-01-06T23:00:01.000Z POINT cmd 181.25 45.1 0.015 0 act 181.2 45.11 0.015 0
+  2027-01-06T23:00:01.400Z ACU: az drive fault
+  2027-01-06T23:00:02.000Z POINT cmd 181.5 45.2 0.015 0 act 181.25 45.205 0.015 0
+  2027-01-06T23:00:02.100Z ACU: encoder glitch
+  2027-01-06T23:00:02.500Z ACU: AZ drive fault latched, brakes set
+  2027-01-06T23:00:09.000Z ACU: az drive fault
+  2027-01-06T23:05:01.400Z ACU: az drive fault cleared
+  2027-01-06T23:06:00.000Z selftest: no drive fault, drive fault
+
+  """
+
+test "clears and harmless phrases hide the faults in them, and aren't listed" with scenarios {
+  stdout = """
+    9 lines (0 damaged), 2 pointing records, 5 faults (2 unanchored)
+
+    Anchored faults (errors are actual minus commanded, in deg and deg/s)
+    time                      line  code  severity  phrase                  record     age        az       el   az_err  el_err  az_rate_err  el_rate_err
+    2027-01-06T23:00:01.400Z     3  D110  major     az drive fault               2  0.400s  181.2000  45.1100  -0.0500  0.0100     0.000000     0.000000
+    2027-01-06T23:00:02.100Z     5  E200  minor     encoder glitch               4  0.100s  181.2500  45.2050  -0.2500  0.0050     0.000000     0.000000
+    2027-01-06T23:00:02.500Z     6  D110  critical  az drive fault latched       4  0.500s  181.2500  45.2050  -0.2500  0.0050     0.000000     0.000000
+
+    Unanchored faults (no pointing record in the 2s before)
+    time                      line  code  severity  phrase
+    2027-01-06T23:00:09.000Z     7  D110  major     az drive fault
+    2027-01-06T23:06:00.000Z     9  D100  minor     drive fault
+
+    """
+  with_tool(() => {
+    expect run_command("clears.csv", input: night_with_clears) == CommandResult { stdout }
+  })
+}
+
+test "a clear whose code has no fault row refuses the table" with scenarios {
+  table_text = """
+    code,severity,phrase,counts_as
+    D110,,az drive reset,clear
+    D110,major,az drive fault,
+    E20,,encoder ok,clear
+    E200,minor,encoder glitch,
+
+    """
+  stderr = "faultsort: phrase table: line 4: this clear's code has no fault row\n"
+  with_tool(() => {
+    write_file("bad.csv", table_text)
+    expect run_command("bad.csv", input: "2027-01-06T23:00:00.000Z encoder glitch\n")
+      == CommandResult { exit_code: 2, stderr }
   })
 }

@@ -2,16 +2,25 @@
 import csv
 import ./spacing
 
-pub data Phrase { code: Text, severity: Text, text: Text }
+// A clear says that its code's fault is over, and an ignored phrase is harmless.
+pub type Meaning = fault | clear | ignore
 
-Phrase is csv.Csv { text as "phrase" }
+pub data Phrase { code: Text, severity: Text, text: Text, counts_as: Meaning = :fault }
+
+// A row as it's written, before its cells are checked.
+data Row { code: Text, severity: Text, phrase: Text, counts_as: Text = "" }
+
+Row is csv.Csv
 
 pub type TableError =
   | not_csv(message: Text)
   | blank_cell(line: Int, column: Text)
   | line_break(line: Int, column: Text)
   | repeated_phrase(line: Int, first_line: Int)
+  | unknown_meaning(line: Int)
+  | nothing_to_clear(line: Int)
   | no_phrases
+  | no_faults
 
 pub fn TableError.message(self) -> Text {
   match self {
@@ -20,7 +29,10 @@ pub fn TableError.message(self) -> Text {
     :line_break(line, column) =>
       "line {line}: the {column} has a line break in it, so look for a stray quote"
     :repeated_phrase(line, first_line) => "line {line}: this phrase is already on line {first_line}"
+    :unknown_meaning(line) => "line {line}: counts_as has to be fault, clear, ignore or blank"
+    :nothing_to_clear(line) => "line {line}: this clear's code has no fault row"
     :no_phrases => "the table has no phrases"
+    :no_faults => "the table has no fault row"
   }
 }
 
@@ -44,42 +56,62 @@ pub fn single_spaced(text: Str) -> Text {
   spaced
 }
 
-// Reads CSV whose header names the columns code, severity and phrase.
+// Reads CSV whose header names the columns code, severity and phrase, and perhaps counts_as.
 pub fn read_table(text: Str) -> List<Phrase> {
   var phrases = List<Phrase>(), first_lines = Map<Text, Int>()
+  var fault_codes = Set<Text>(), clears = List<(Int, Text)>()
   for (line, row) in read_rows(spacing.plain(text)) {
-    check_cell(row.code, line, "code")
-    check_cell(row.severity, line, "severity")
-    check_cell(row.text, line, "phrase")
+    phrase = read_phrase(row, line)
 
     // A search can't tell two phrases apart by their case or spacing.
-    phrase = Phrase { ..row, text: single_spaced(row.text) }
     first_line = first_lines.get_or_insert(phrase.text.lower_ascii(), line)
     if first_line != line { fail TableError.repeated_phrase(line, first_line) }
+    match phrase.counts_as {
+      :fault => fault_codes.add(phrase.code)
+      :clear => clears.push((line, phrase.code))
+      :ignore => {}
+    }
+
     phrases.push(phrase)
   }
 
-  // An empty table would make any night look clean.
+  for (line, code) in clears {
+    if not fault_codes.has(code) { fail TableError.nothing_to_clear(line) }
+  }
+
+  // A table with no faults would make any night look clean.
   if phrases.is_empty() { fail TableError.no_phrases }
+  if fault_codes.is_empty() { fail TableError.no_faults }
   phrases
 }
 
-fn check_cell(cell: Str, line: Int, column: Str) {
-  if cell.is_blank() { fail TableError.blank_cell(line, column) }
+fn read_phrase(row: Row, line: Int) -> Phrase {
+  counts_as = read_meaning(row.counts_as) else fail TableError.unknown_meaning(line)
+  check_cell(row.code, line, "code", may_be_blank: counts_as == :ignore)
+  check_cell(row.severity, line, "severity", may_be_blank: counts_as != :fault)
+  check_cell(row.phrase, line, "phrase", may_be_blank: false)
+  Phrase { code: row.code, severity: row.severity, text: single_spaced(row.phrase), counts_as }
+}
+
+fn read_meaning(cell: Str) -> Meaning? {
+  if cell.is_blank() { Meaning.fault } else { Meaning.from_name(cell.lower_ascii()) }
+}
+
+fn check_cell(cell: Str, line: Int, column: Str, may_be_blank: Bool) {
+  if cell.is_blank() and not may_be_blank { fail TableError.blank_cell(line, column) }
 
   // CSV allows these, but two stray quotes make one cell of all the rows between them.
   if cell.has('\r') or cell.has('\n') { fail TableError.line_break(line, column) }
 }
 
 // Returns each row with the number of the line that it starts on.
-fn read_rows(text: Str) -> List<(Int, Phrase)> {
-  var rows = List<(Int, Phrase)>()
+fn read_rows(text: Str) -> List<(Int, Row)> {
+  options = csv.RecordOptions { allow_missing: ["counts_as"], trim_cells: true }
+  var rows = List<(Int, Row)>()
   var reader = csv.named_reader(text, ',') catch e { fail TableError.not_csv("{e}") }
   {
     reader.rename_columns(name => name.trim().lower_ascii())
-    while reader.next() {
-      rows.push((reader.line, reader.decode<Phrase>(csv.RecordOptions { trim_cells: true })))
-    }
+    while reader.next() { rows.push((reader.line, reader.decode<Row>(options))) }
   } catch e {
     fail TableError.not_csv(match e {
       csv.ParseError(error) if error.line > reader.line =>

@@ -71,3 +71,63 @@ test "a line break anywhere in a code, a severity or a phrase is refused, with i
     "note,code,severity,phrase,more\n\"a\nb\",E2,minor,glitch,\n\n\"c\nd\",{cells.join(",")},\n"
   expect refused_lines(text).has(5)
 }
+
+const full_header = "code,severity,phrase,counts_as\n"
+
+test "counts_as is read in any case, and a blank one means a fault" {
+  (cell, meaning) = each(
+    ("", Meaning.fault),
+    (" \u{a0}", Meaning.fault),
+    ("FAULT", Meaning.fault),
+    (" Clear ", Meaning.clear),
+    ("iGnore", Meaning.ignore),
+  )
+  rows = read_table("code,severity,phrase, Counts_As\nD1,minor,stall,\nD1,minor,halt,{cell}")
+  expect rows.map(row => row.counts_as) == [:fault, meaning]
+}
+
+test "any other counts_as is refused, and so is a row with no cell for it" {
+  cell = each("cleared", "faults", "0", "clear ignore", "\"clear\nD2,minor,stop,\"")
+  expect read_table("{full_header}D1,minor,stall,\nD1,,halt,{cell}") fails :unknown_meaning(3)
+  expect refused_lines("{full_header}D1,minor,stall,\nD1,minor,halt") == [3]
+}
+
+test "a column whose name is only like counts_as is ignored" {
+  name = each("counts as", "counts-as", "countsas", "count_as")
+  expect read_table("code,severity,phrase,{name}\nD1,minor,stall,clear")[0].counts_as == :fault
+}
+
+test "a clear needs no severity, and an ignored phrase needs no code either" {
+  expect read_table("{full_header}D1,,go,clear\nD1,minor,stall,\n,,no stall,ignore") == [
+    Phrase { code: "D1", severity: "", text: "go", counts_as: :clear },
+    Phrase { code: "D1", severity: "minor", text: "stall", counts_as: :fault },
+    Phrase { code: "", severity: "", text: "no stall", counts_as: :ignore },
+  ]
+  expect read_table("{full_header}D1,,stall,fault") fails :blank_cell(2, "severity")
+  expect read_table("{full_header},,go,clear") fails :blank_cell(2, "code")
+  expect read_table("{full_header}D1,minor,,{each("clear", "ignore")}") fails :blank_cell(
+    2,
+    "phrase",
+  )
+}
+
+test "a cell that may be blank still can't hold a line break" {
+  cell = each("\"\n\"", "\"a\nb\"")
+  expect read_table("{full_header}{cell},,go,ignore") fails :line_break(2, "code")
+  expect read_table("{full_header}D1,{cell},go,clear") fails :line_break(2, "severity")
+}
+
+test "a clear is refused unless a fault row has just its code" {
+  other = each("D2,minor,stall,", "d1,minor,stall,", "D1,minor,stall,ignore", "D1,,stall,clear")
+  expect read_table("{full_header}D1,,go,clear\n{other}") fails :nothing_to_clear(2)
+}
+
+test "a table with no fault row is refused" {
+  expect read_table("{full_header}D1,minor,no stall,ignore") fails :no_faults
+}
+
+test "a phrase can't count as two things" {
+  expect read_table(
+    "{full_header}D1,minor,stall,\nD1,,Stall,{each("clear", "ignore")}"
+  ) fails :repeated_phrase(3, 2)
+}

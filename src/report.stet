@@ -38,7 +38,7 @@ const unanchored_title: Text =
 
 pub fn render(night: ControllerLog, findings: Findings, phrases: [Phrase]) -> Text {
   // The summary counts as many faults as there are rows.
-  proved require night.mentions.size == findings.anchored.size + findings.unanchored.size
+  proved require night.faults(phrases).size == findings.anchored.size + findings.unanchored.size
   claim result
     == summary(night, findings)
       + "\n\n"
@@ -64,14 +64,14 @@ fn summary(night: ControllerLog, findings: Findings) -> Text {
       + " damaged), "
       + counted(night.records.size, "pointing record")
       + ", "
-      + counted(night.mentions.size, "fault")
+      + counted(findings.anchored.size + findings.unanchored.size, "fault")
       + " ("
       + decimal_with_commas(findings.unanchored.size)
       + " unanchored)"
 
   lines = night.line_count.with_noun("line", "lines")
   records = night.records.size.with_noun("pointing record", "pointing records")
-  faults = night.mentions.size.with_noun("fault", "faults")
+  faults = (findings.anchored.size + findings.unanchored.size).with_noun("fault", "faults")
   "{lines} ({night.damaged.size.with_commas()} damaged), {records}, "
     + "{faults} ({findings.unanchored.size.with_commas()} unanchored)"
 }
@@ -156,7 +156,7 @@ fn anchored_rows(anchored: [Anchored], phrases: [Phrase]) -> List<List<Text>> {
 }
 
 fn fault_cells(fault: Fault, phrases: [Phrase]) -> List<Text> {
-  phrase = phrases.get(fault.phrase) else panic("a fault's phrase is from this table")
+  phrase = fault.row(phrases)
   when = if fault.time is some(moment) { time.format(moment) } else { "unknown" }
   [when, "{fault.line}", phrase.code, phrase.severity, phrase.text]
 }
