@@ -31,6 +31,11 @@ spec fn is_before(a: Fault, b: Fault) -> Bool {
   a.time is some(first) and (b.time is none or (b.time is some(second) and first < second))
 }
 
+// Those with the same time keep their order, and those with no time come last.
+pub fn in_time_order(mentions: [Mention]) -> List<Mention> {
+  mentions.sorted_by(mention => (mention.time is none, mention.time else Moment.epoch()))
+}
+
 // Neither list has to be in order of time.
 pub fn tie(faults: [Fault], records: [Record]) -> Findings {
   // No fault is lost or listed twice.
@@ -60,7 +65,7 @@ pub fn tie(faults: [Fault], records: [Record]) -> Findings {
 
   track = records.sorted_by(record => record.time)
   var anchored = List<Anchored>(), unanchored = List<Fault>()
-  in_order = faults.sorted_by(fault => (fault.time is none, fault.time else Moment.epoch()))
+  in_order = in_time_order(faults)
   for done, fault in in_order {
     invariant every one: Fault {
       anchored.count(tied => tied.fault == one) + unanchored.count(loose => loose == one)
