@@ -13,6 +13,14 @@ pub data Anchored { fault: Fault, record: Record }
 // Both lists are in order of time, and then in the order given. Faults with no time come last.
 pub data Findings { anchored: List<Anchored>, unanchored: List<Fault> }
 
+// The pointing records in order of time, so that many faults can be looked up for one sort.
+pub type Track { pub readonly records: List<Record> }
+  claim @records.sorted((a, b) => a.time < b.time)
+
+pub fn Track.of(records: [Record]) -> Track {
+  Track { records: records.sorted_by(record => record.time) }
+}
+
 // The claims spell out the two seconds, so that a slip in `max_age` can't change them too.
 spec fn is_recent(record: Record, fault: Fault) -> Bool {
   fault.time is some(time) and record.time <= time and time - record.time <= 2s
@@ -63,7 +71,7 @@ pub fn tie(faults: [Fault], records: [Record]) -> Findings {
     every j in 0..i { not is_before(result.unanchored[i], result.unanchored[j]) }
   }
 
-  track = records.sorted_by(record => record.time)
+  track = Track.of(records).records
   var anchored = List<Anchored>(), unanchored = List<Fault>()
   in_order = in_time_order(faults)
   for done, fault in in_order {
@@ -84,6 +92,11 @@ pub fn tie(faults: [Fault], records: [Record]) -> Findings {
   }
 
   Findings { anchored, unanchored }
+}
+
+// Returns the record that each anchored fault is tied to, in the order of the faults.
+pub fn Track.anchors(self, faults: [Fault]) -> List<Record> {
+  faults.filter_map(fault => find_anchor(@records, fault)).map(at => @records[at])
 }
 
 // Returns the anchor's index. Of several records with the same time, it chooses the last.

@@ -37,3 +37,9 @@ test "faults are listed by time, and those with no time come last" {
   expect tie(faults, []).unanchored.map(fault => fault.line) == [3, 2, 4, 1]
   expect tie(faults, [record_at(9, -1s), record_at(10, 4s)]).unanchored == [untimed]
 }
+
+test "a track gives a record for each anchored fault, and nothing for the others" {
+  track = Track.of([record_at(1, 9s), record_at(2, 1s)])
+  faults = [fault_at(3, 0s), fault_at(4, 1s), fault_at(5, 2s), fault_at(6, 8s), fault_at(7, 9s)]
+  expect track.anchors(faults).map(record => record.line) == [2, 2, 1]
+}

@@ -12,6 +12,13 @@ pub fn Episode.first(self) -> Fault { @faults[0] }
 
 pub fn Episode.last(self) -> Fault { @faults[@faults.size - 1] }
 
+// Returns its different severities, in order of appearance.
+pub fn Episode.severities(self, rows: [Phrase]) -> List<Text> {
+  var seen = Set<Text>()
+  for fault in @faults { seen.add(fault.row(rows).severity) }
+  seen.keys()
+}
+
 // Takes the mentions in the log's order, and returns the episodes in the order of their first
 // faults.
 pub fn group(mentions: [Mention], rows: [Phrase], gap: Duration) -> List<Episode> {

@@ -59,3 +59,8 @@ test "a fault with no time is by itself and never cleared, and a clear with none
   expect grouped([(0s, "stall"), (none, "drive ok"), (none, "stall"), (1s, "stall")])
     == [([1, 4], none), ([3], none)]
 }
+
+test "each severity is listed once, in order of appearance" {
+  faults = [1, 0, 1, 0].map(phrase => Mention { line: 1, time: Moment.epoch(), phrase })
+  expect Episode { faults }.severities(rows) == ["major", "minor"]
+}

@@ -16,6 +16,22 @@ pub fn Record.error(self) -> State {
   @actual - @commanded
 }
 
+// Returns the error that's largest the short way round the circle. The first wins a tie.
+pub fn worst_azimuth_error(records: [Record]) -> F64? {
+  records.max_by(record => short_way_round(record.error().azimuth))?.error().azimuth
+}
+
+// Returns the error that's largest in size. The first wins a tie.
+pub fn worst_elevation_error(records: [Record]) -> F64? {
+  records.max_by(record => record.error().elevation.abs())?.error().elevation
+}
+
+// The sign goes first, since a remainder of a negative angle is rounded, which would spoil a tie.
+fn short_way_round(degrees: F64) -> F64 {
+  turned = degrees.abs().floor_mod(360.0)
+  min(turned, 360.0 - turned)
+}
+
 // The text starts with the word POINT, has "POINT cmd" with no letter straight before it, or has
 // the word act with four numbers on each side, however those are spaced.
 pub spec fn is_meant_as_record(text: Str) -> Bool {

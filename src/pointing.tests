@@ -67,3 +67,32 @@ test "POINT cmd marks a record after any character but an ASCII letter" {
 test "a SETPOINT cmd doesn't hide another sign of a record" {
   expect is_record(each("SETPOINT cmd 3 POINT cmd", "SETPOINT cmd 1 2 3 4 act 1 2 3 4"))
 }
+
+// Returns a record for each error, which it has in both azimuth and elevation.
+fn off_by(errors: List<F64>) -> List<Record> {
+  errors.map(error => parsed("POINT cmd 0 0 0 0 act {error} {error} 0 0") else panic("it's finite"))
+}
+
+test "an azimuth error's size is measured the short way round, and an elevation error's isn't" {
+  around = each(359.9, -359.9, 360.1, 720.1, -1079.9, 360.0.ldexp(900))
+  records = off_by(each([around, -0.2], [-0.2, around]))
+  expect worst_azimuth_error(records) == -0.2
+  expect worst_elevation_error(records) == around
+}
+
+test "the worst error keeps its sign and its turns" {
+  expect worst_azimuth_error(off_by([0.25, -359.5, 0.125])) == -359.5
+  expect worst_azimuth_error(off_by([179, -180, 181])) == -180.0
+}
+
+test "the first of two errors of the same size is the worst" {
+  error = each(0.1, -0.1, 0.3, -0.3, 1e-20, 359.9)
+  expect worst_azimuth_error(off_by([error, -error])) == error
+  expect worst_elevation_error(off_by([error, -error])) == error
+  expect worst_azimuth_error(off_by([359.75, 0.25, -0.25])) == 359.75
+}
+
+test "errors are compared before they're rounded" {
+  expect worst_azimuth_error(off_by([0.25, -0.25000001])) == -0.25000001
+  expect worst_elevation_error(off_by([0.25, -0.25000001])) == -0.25000001
+}
