@@ -1,4 +1,4 @@
-// faultsort PHRASES [LOG]
+// faultsort [--episodes [--gap N]] PHRASES [LOG]
 
 // A panic would lose the whole night's report.
 must only panic explicitly
@@ -12,14 +12,31 @@ import ./log { ControllerLog }
 import ./phrases { Phrase }
 import ./report
 
+const default_gap_seconds = 30
+
+type GapSeconds = Int where 0 <= it <= 86_400
+
 // Finds the faults in an antenna controller's log, and ties each to the pointing record in the two
 // seconds before it.
 data Options {
   phrases: cli.File,     // a CSV file with the columns code, severity, phrase and perhaps counts_as
   log: cli.FileOrDash?,  // the controller's log; standard input if it's - or left out
-}
+  episodes: Bool,        // print a row for each incident, and not for each fault
+  gap: GapSeconds?,      // the most seconds between two faults of one episode; 30 if it's left out
+} where episodes or gap is none, "--gap needs --episodes"
 
-Options is cli.Cli { phrases as "PHRASES", log as "LOG" }
+Options is cli.Cli { phrases as "PHRASES", log as "LOG", gap as "--gap N" }
+
+// Which report to print.
+type View = faults | episodes(gap: Duration)
+
+fn Options.view(self) -> View {
+  if @episodes {
+    :episodes(Duration.from_seconds(@gap else default_gap_seconds))
+  } else {
+    :faults
+  }
+}
 
 // The ways that a run can fail. Each one holds the message for the user.
 type Failure = bad_input(Text) | write_failed(Text)
@@ -51,8 +68,9 @@ fn run(options: Options) -> u8 {
     last read_phrases returned rows and searcher.texts == rows.map(row => row.text)
   }
 
-  claim before publish(night, rows) {
+  claim before publish(night, rows, view) {
     publish.calls.size == 0
+      and view == options.view()
       and (last read_log returned read and identical(read, night))
       and (last read_phrases returned table_rows and table_rows == rows)
   }
@@ -66,13 +84,17 @@ fn run(options: Options) -> u8 {
   rows = read_phrases(options.phrases)
   searcher = Finder.of(rows) else fail Failure.bad_input("phrase table: too large to search for")
   night = read_log(options.log?.path(), searcher)
-  publish(night, rows)
+  publish(night, rows, options.view())
 }
 
 // Names the damaged lines, prints the report and returns the exit code.
-fn publish(night: ControllerLog, rows: [Phrase]) -> u8 {
+fn publish(night: ControllerLog, rows: [Phrase], view: View) -> u8 {
   claim if succeeds {
-    io.printed() == report.render(night, anchor.tie(night.faults(rows), night.records), rows).bytes
+    tied = anchor.tie(night.faults(rows), night.records)
+    match view {
+      :faults => io.printed() == report.render(night, tied, rows).bytes
+      :episodes(gap) => io.printed() == report.render_episodes(night, tied, rows, gap).bytes
+    }
   }
 
   // Damage is never passed over in silence, even if the report can't be written.
@@ -91,7 +113,12 @@ fn publish(night: ControllerLog, rows: [Phrase]) -> u8 {
   }
 
   findings = anchor.tie(night.faults(rows), night.records)
-  io.with_stdout(add => add(report.render(night, findings, rows))) catch e {
+  text = match view {
+    :faults => report.render(night, findings, rows)
+    :episodes(gap) => report.render_episodes(night, findings, rows, gap)
+  }
+
+  io.with_stdout(add => add(text)) catch e {
     fail Failure.write_failed("the report is incomplete: {e}")
   }
 

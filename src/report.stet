@@ -1,9 +1,11 @@
 // Lays out the findings as plain text.
 import time
 import unicode { Align }
-import ./anchor { Anchored, Fault, Findings }
+import ./anchor { Anchored, Fault, Findings, Track }
+import ./episodes { Episode }
 import ./log { ControllerLog }
 import ./phrases { Phrase }
+import ./pointing
 
 const angle_places = 4
 const rate_places = 6
@@ -31,6 +33,17 @@ const pointing_columns: List<Column> = [
 
 const anchored_columns = fault_columns + pointing_columns
 
+const episode_columns: List<Column> = fault_columns + [
+  ("faults", :right),
+  ("unanchored", :right),
+  ("span", :right),
+  ("cleared", :right),
+  ("az", :right),
+  ("el", :right),
+  ("az_err", :right),
+  ("el_err", :right),
+]
+
 const anchored_title = "Anchored faults (errors are actual minus commanded, in deg and deg/s)"
 
 const unanchored_title: Text =
@@ -50,6 +63,25 @@ pub fn render(night: ControllerLog, findings: Findings, phrases: [Phrase]) -> Te
   unanchored =
     section(unanchored_title, fault_columns, unanchored_rows(findings.unanchored, phrases))
   "{summary(night, findings)}\n\n{anchored}\n{unanchored}"
+}
+
+// Gives the same summary as `render`, and then the episodes in place of its two tables.
+pub fn render_episodes(
+  night: ControllerLog,
+  findings: Findings,
+  phrases: [Phrase],
+  gap: Duration,
+) -> Text {
+  proved require night.faults(phrases).size == findings.anchored.size + findings.unanchored.size
+
+  grouped = episodes.group(night.mentions, phrases, gap)
+  rows = episode_rows(grouped, Track.of(night.records), phrases)
+  "{summary(night, findings)}, {grouped.size.with_noun("episode", "episodes")}\n\n"
+    + section(episodes_title(gap), episode_columns, rows)
+}
+
+fn episodes_title(gap: Duration) -> Text {
+  "Episodes (gap {gap.seconds()}s; errors are the worst, actual minus commanded, in deg)"
 }
 
 spec fn counted(count: Int, noun: [u8]) -> [u8] {
@@ -157,8 +189,7 @@ fn anchored_rows(anchored: [Anchored], phrases: [Phrase]) -> List<List<Text>> {
 
 fn fault_cells(fault: Fault, phrases: [Phrase]) -> List<Text> {
   phrase = fault.row(phrases)
-  when = if fault.time is some(moment) { time.format(moment) } else { "unknown" }
-  [when, "{fault.line}", phrase.code, phrase.severity, phrase.text]
+  [time_text(fault.time), "{fault.line}", phrase.code, phrase.severity, phrase.text]
 }
 
 fn pointing_cells(tied: Anchored) -> List<Text> {
@@ -175,6 +206,44 @@ fn pointing_cells(tied: Anchored) -> List<Text> {
     fixed(error.azimuth_rate, rate_places),
     fixed(error.elevation_rate, rate_places),
   ]
+}
+
+// Returns a row for each episode.
+fn episode_rows(grouped: [Episode], track: Track, phrases: [Phrase]) -> List<List<Text>> {
+  grouped.map(episode => episode_cells(episode, track, phrases))
+}
+
+fn episode_cells(episode: Episode, track: Track, phrases: [Phrase]) -> List<Text> {
+  first = episode.first()
+  phrase = first.row(phrases)
+  anchors = track.anchors(episode.faults)
+  [
+    time_text(first.time),
+    "{first.line}",
+    phrase.code,
+    episode.severities(phrases).join("/"),
+    phrase.text,
+    "{episode.faults.size}",
+    "{episode.faults.size - anchors.size}",
+    elapsed_text(first.time, episode.last().time),
+    elapsed_text(first.time, episode.cleared),
+    angle_text(anchors.first()?.actual.azimuth),
+    angle_text(anchors.first()?.actual.elevation),
+    angle_text(pointing.worst_azimuth_error(anchors)),
+    angle_text(pointing.worst_elevation_error(anchors)),
+  ]
+}
+
+fn time_text(when: Moment?) -> Text {
+  if when is some(moment) { time.format(moment) } else { "unknown" }
+}
+
+fn elapsed_text(from: Moment?, to: Moment?) -> Text {
+  if from is some(start) and to is some(end) { age_text(end - start) } else { "-" }
+}
+
+fn angle_text(angle: F64?) -> Text {
+  if angle is some(degrees) { fixed(degrees, angle_places) } else { "-" }
 }
 
 // This rounds in whole numbers, since a float can't hold most halves of a millisecond.
