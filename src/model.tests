@@ -240,57 +240,168 @@ fn model_phrases(event: [u8], phrases: [Text]) -> List<Int> {
   found.sorted().map(hit => hit.1)
 }
 
-// Looks at every record, and returns the cells of the youngest one that's recent enough.
-fn model_anchor(lines: [Line], fault: Stamp) -> Text? {
-  var cells: Text? = none, best_age = 2_000_000
+data Anchor { line: Int, age: Int, reading: Reading }
+
+// Looks at every record, and returns the youngest one that's recent enough.
+fn model_anchor(lines: [Line], fault: Stamp) -> Anchor? {
+  var best: Anchor? = none, best_age = 2_000_000
   for at, line in lines {
     :pointing(stamp, reading) = line else continue
     age = fault.micros() - stamp.micros()
     if 0 <= age <= best_age {
       best_age = age
-      cells = "{at + 1} {decimal(age * 10, 3)}s {reading.reported()}"
+      best = Anchor { line: at + 1, age, reading }
     }
   }
 
-  cells
+  best
 }
 
-// Returns the rows of the anchored faults, and those of the unanchored ones.
-fn model_rows(lines: [Line], phrases: [Text]) -> (List<Text>, List<Text>) {
-  var anchored = List<Text>(), unanchored = List<Text>()
+fn seconds_text(micros: Int) -> Text { "{decimal(micros * 10, 3)}s" }
+
+// What the table says about a phrase.
+data Label { code: Text, severity: Text, counts_as: Text }
+
+fn Label.is_fault(self) -> Bool { @counts_as.lower_ascii() is "" | "fault" }
+
+// A phrase that was found in the log.
+data Found { line: Int, stamp: Stamp?, phrase: Text, label: Label, anchor: Anchor? }
+
+fn Found.place(self) -> Text { "{@stamp?.reported() else "unknown"} {@line} {@label.code}" }
+
+// Returns them in order of time, then of line, then of place in the line.
+fn model_found(lines: [Line], phrases: [Text], labels: [Label]) -> List<Found> {
+  var found = List<Found>()
   times = List.filled_by(lines.size, at => (lines[at].stamp()?.micros() else Int.max_value(), at))
   for (_, at) in times.sorted() {
     line = lines[at]
     if line is :pointing(_, _) { continue }
+    anchor = if line.stamp() is some(stamp) { model_anchor(lines, stamp) } else { none }
     for row in model_phrases(line.text(phrases), phrases) {
-      cells = "{line.stamp()?.reported() else "unknown"} {at + 1} C{row} S{row} {phrases[row]}"
-      if line.stamp() is some(stamp) and model_anchor(lines, stamp) is some(record) {
-        anchored.push("{cells} {record}")
-      } else {
-        unanchored.push(cells)
-      }
+      found.push(Found {
+        line: at + 1,
+        stamp: line.stamp(),
+        phrase: phrases[row],
+        label: labels[row],
+        anchor,
+      })
+    }
+  }
+
+  found
+}
+
+// Returns the rows of the anchored faults, and those of the unanchored ones.
+fn model_rows(found: [Found]) -> (List<Text>, List<Text>) {
+  var anchored = List<Text>(), unanchored = List<Text>()
+  for fault in found.filter(one => one.label.is_fault()) {
+    cells = "{fault.place()} {fault.label.severity} {fault.phrase}"
+    if fault.anchor is some(record) {
+      anchored.push("{cells} {record.line} {seconds_text(record.age)} {record.reading.reported()}")
+    } else {
+      unanchored.push(cells)
     }
   }
 
   (anchored, unanchored)
 }
 
-fn counted(count: Int, noun: Str) -> Text { "{count} {noun}{if count == 1 { "" } else { "s" }}" }
+// Errors are compared as floats, so that's how the model works out a size.
+fn Reading.error_size(self, part: Int) -> F64 {
+  (actual, commanded) = (F64(@step.units * @actual[part]), F64(@step.units * @commanded[part]))
+  var size = (actual / 1e7 - commanded / 1e7).abs()
+  while part == 0 and size > 180.0 { size = (size - 360.0).abs() }
+  size
+}
+
+// Returns the cells az, el, az_err and el_err, each copied from one fault's own row.
+fn model_pointing(readings: [Reading]) -> Text {
+  first = readings.first() else return "- - - -"
+  errors = List.filled_by(2, part => {
+    worst = readings.first_where(
+      one => readings.all(other => other.error_size(part) <= one.error_size(part))
+    ) else panic("one is the largest")
+    copy worst.reported().words().list()[2 + part]
+  })
+
+  "{first.reported().words().list()[..2].join(" ")} {errors.join(" ")}"
+}
+
+fn model_episode(faults: [Found], clear: Found?) -> Text {
+  var severities = List<Text>()
+  for fault in faults { severities.push_unique(fault.label.severity) }
+  first = faults[0]
+  times = [faults[faults.size - 1].stamp, clear?.stamp].map(
+    stamp => if first.stamp is some(from) and stamp is some(to) {
+      seconds_text(to.micros() - from.micros())
+    } else {
+      "-"
+    }
+  )
+  readings = faults.filter_map(fault => fault.anchor?.reading)
+  "{first.place()} {severities.join("/")} {first.phrase} {faults.size} "
+    + "{faults.size - readings.size} {times.join(" ")} {model_pointing(readings)}"
+}
+
+// Starts from the first fault that's in no episode yet, and follows its code until its episode
+// ends.
+fn model_episodes(found: [Found], gap: Int) -> List<Text> {
+  var rows = List<Text>(), is_listed = List.filled(found.size, false)
+  for start, first in found {
+    if is_listed[start] or not first.label.is_fault() { continue }
+    var faults: List<Found> = [first], clear: Found? = none
+    for at in start + 1..found.size {
+      next = found[at]
+      (some(before), some(now)) = (faults[faults.size - 1].stamp, next.stamp) else continue
+      if next.label.code != first.label.code { continue }
+      if next.label.counts_as.lower_ascii() == "clear" {
+        clear = next
+        break
+      }
+
+      if not next.label.is_fault() { continue }
+      if now.micros() - before.micros() > gap * 1_000_000 { break }
+      faults.push(next)
+      is_listed[at] = true
+    }
+
+    rows.push(model_episode(faults, clear))
+  }
+
+  rows
+}
+
+fn counted(count: Int, noun: Str) -> Text {
+  "{count.with_commas()} {noun}{if count == 1 { "" } else { "s" }}"
+}
 
 fn model_table(header: Text, rows: List<Text>) -> List<Text> {
   if rows.is_empty() { ["none"] } else { [header] + rows }
 }
 
-// Returns the report's lines, with one space between columns.
-fn model_report(lines: [Line], phrases: [Text]) -> List<Text> {
-  (anchored, unanchored) = model_rows(lines, phrases)
+// Returns the report's lines, with one space between columns. With a gap, it's the report of
+// episodes.
+fn model_report(lines: [Line], found: [Found], gap: Int?) -> List<Text> {
+  (anchored, unanchored) = model_rows(found)
   damaged = lines.count(line => line.complaint() is not none)
   records = counted(lines.count(line => line is :pointing(_, _)), "pointing record")
   faults = counted(anchored.size + unanchored.size, "fault")
   header = "time line code severity phrase"
+  summary = "{counted(lines.size, "line")} ({damaged.with_commas()} damaged), {records}, "
+    + "{faults} ({unanchored.size.with_commas()} unanchored)"
+  if gap is some(seconds) {
+    episodes = model_episodes(found, seconds)
+    top: List<Text> = [
+      "{summary}, {counted(episodes.size, "episode")}",
+      "",
+      "Episodes (gap {seconds}s; errors are the worst, actual minus commanded, in deg)",
+    ]
+    return top
+      + model_table("{header} faults unanchored span cleared az el az_err el_err", episodes)
+  }
+
   var report: List<Text> = [
-    "{counted(lines.size, "line")} ({damaged} damaged), {records}, "
-      + "{faults} ({unanchored.size} unanchored)",
+    summary,
     "",
     "Anchored faults (errors are actual minus commanded, in deg and deg/s)",
   ]
@@ -299,14 +410,24 @@ fn model_report(lines: [Line], phrases: [Text]) -> List<Text> {
   report + model_table(header, unanchored)
 }
 
-fn table_of(phrases: [Text]) -> Text {
-  var text = "code,severity,phrase\n"
-  for row, phrase in phrases { text += "C{row},S{row},\"{phrase}\"\n" }
+fn fault_labels(count: Size) -> List<Label> {
+  List.filled_by(count, row => Label { code: "C{row}", severity: "S{row}", counts_as: "" })
+}
+
+// The table has the column counts_as only if a row uses it.
+fn table_of(phrases: [Text], labels: [Label]) -> Text {
+  has_column = labels.any(label => label.counts_as != "")
+  var text = "code,severity,phrase{if has_column { ",counts_as" } else { "" }}\n"
+  for row, label in labels {
+    text += "{label.code},{label.severity},\"{phrases[row]}\""
+    text += if has_column { ",{label.counts_as}\n" } else { "\n" }
+  }
+
   text
 }
 
 // Runs the program, and compares all that it prints, and its exit code, with the model's.
-fn compare(typed_phrases: [Text], lines: [Line], line_end: Str) {
+fn compare(typed_phrases: [Text], labels: [Label], lines: [Line], line_end: Str, gap: Int? = none) {
   phrases = typed_phrases.map(phrase => squeezed(phrase))
   var input = List<u8>(), complaints = ""
   for at, line in lines {
@@ -314,17 +435,19 @@ fn compare(typed_phrases: [Text], lines: [Line], line_end: Str) {
     if line.complaint() is some(why) { complaints += "faultsort: log line {at + 1}: {why}\n" }
   }
 
+  options = if gap is some(seconds) { "--episodes --gap {seconds} " } else { "" }
   scenarios.run(program.main, autostart: false, () => {
-    write_file("phrases.csv", table_of(typed_phrases))
-    run = run_command("phrases.csv", input: input)
-    expect run.stdout.lines().map(line => squeezed(line)) == model_report(lines, phrases)
+    write_file("phrases.csv", table_of(typed_phrases, labels))
+    run = run_command("{options}phrases.csv", input: input)
+    expect run.stdout.lines().map(line => squeezed(line))
+      == model_report(lines, model_found(lines, phrases, labels), gap)
     expect run.stderr == complaints
     expect run.exit_code == if complaints.is_empty() { 0 } else { 1 }
   })
 }
 
 test "the report matches the model, with tangled phrases" (lines: List<Line>) with scenarios {
-  compare(tangled_phrases, lines, "\n")
+  compare(tangled_phrases, fault_labels(tangled_phrases.size), lines, "\n")
 }
 
 test "the report matches the model, with any table" (
@@ -342,7 +465,43 @@ test "the report matches the model, with any table" (
     }
   }
 
-  compare(phrases, lines, "\r\n")
+  compare(phrases, fault_labels(phrases.size), lines, "\r\n")
+}
+
+// There's one for each of the tangled phrases, so every kind of phrase overlaps every other.
+const mixed_labels: List<Label> = [
+  Label { code: "A", severity: "minor", counts_as: "" },
+  Label { code: "A", severity: "", counts_as: "clear" },
+  Label { code: "A", severity: "major", counts_as: "fault" },
+  Label { code: "A", severity: "", counts_as: "Ignore" },
+  Label { code: "B", severity: "major", counts_as: "FAULT" },
+  Label { code: "B", severity: "info", counts_as: "CLEAR" },
+  Label { code: "A", severity: "minor", counts_as: "" },
+  Label { code: "", severity: "", counts_as: "ignore" },
+]
+
+type GapSeconds = Int where 0 <= it <= 4
+
+test "both reports match the model, with clears and harmless phrases" (
+  lines: List<Line>,
+  gap: GapSeconds?,
+) with scenarios {
+  compare(tangled_phrases, mixed_labels, lines, "\n", gap)
+}
+
+// Most of these lines have a fault and a record of their own, so episodes have many errors to
+// compare.
+test "episodes match the model, on a night that chatters" (
+  events: List<(Stamp, List<u8>, Reading?)>,
+  gap: GapSeconds,
+) with scenarios {
+  var lines = List<Line>()
+  for (stamp, rows, reading) in events {
+    lines.push(:event(stamp, rows.flat_map(row => [Piece.row(row), Piece.word(:digit)])))
+    if reading is some(record) { lines.push(:pointing(stamp, record)) }
+  }
+
+  compare(tangled_phrases, mixed_labels, lines, "\n", gap)
 }
 
 type Parameter = u8 where it is '0'..='9' | ':' | ';'
@@ -388,7 +547,7 @@ test "color codes anywhere in a log's lines change nothing that's printed" (
   }
 
   scenarios.run(program.main, autostart: false, () => {
-    write_file("phrases.csv", table_of(tangled_phrases))
+    write_file("phrases.csv", table_of(tangled_phrases, fault_labels(tangled_phrases.size)))
     expect run_command("phrases.csv", input: colored(log, colors))
       == run_command("phrases.csv", input: log)
   })
