@@ -1,5 +1,5 @@
 #!/bin/sh
-# Runs the built program on a whole night, and on one very long line.
+# Runs the built program on a whole night, on one very long line, and on a million faults.
 set -eux
 
 awk 'BEGIN {
@@ -47,3 +47,33 @@ awk 'BEGIN {
 "$PROGRAM" phrases.csv line.log > out
 [ "$(grep -c ' B7 ' out)" = 300000 ]
 [ "$(head -n 1 out)" = '1 line (0 damaged), 0 pointing records, 300,000 faults (300,000 unanchored)' ]
+
+# A million anchored faults, a second apart and newest first, with 10,000 severities in one code.
+# The dish is furthest off at the 500,000th second, and the fault clears a minute after the last.
+awk 'BEGIN {
+  print "code,severity,phrase,counts_as"
+  print "A,,all clear,clear"
+  for (n = 0; n < 10000; n++) print "A,s" n ",unit " n " fault,"
+}' > chatter.csv
+
+awk 'function stamp(n) {
+  return sprintf("2027-01-%02dT%02d:%02d:%02dZ", n / 86400 + 1, n / 3600 % 24, n / 60 % 60, n % 60)
+}
+BEGIN {
+  print stamp(1000059), "all clear"
+  for (n = 999999; n >= 0; n--) {
+    print stamp(n), "unit " n % 10000 " fault"
+    print stamp(n), "POINT cmd 10 20 0 0 act", (n == 500000 ? "9 22" : "10.5 20.5"), "0 0"
+  }
+}' > chatter.log
+
+summary='2,000,001 lines (0 damaged), 1,000,000 pointing records, 1,000,000 faults (0 unanchored)'
+"$PROGRAM" --episodes chatter.csv chatter.log > out
+[ "$(head -n 1 out)" = "$summary, 1 episode" ]
+[ "$(awk 'NR == 5 { print split($4, names, "/"), $8, $9, $10, $11, $12, $13, $14, $15 }' out)" = \
+  '10000 1000000 0 999999.000s 1000059.000s 10.5000 20.5000 -1.0000 2.0000' ]
+
+"$PROGRAM" --episodes --gap 0 chatter.csv chatter.log > out
+[ "$(head -n 1 out)" = "$summary, 1,000,000 episodes" ]
+[ "$(grep -c ' fault  *1  *0  0.000s  ' out)" = 1000000 ]
+[ "$(tail -n 1 out | awk '{ print $2, $4, $11 }')" = '2 s9999 60.000s' ]
