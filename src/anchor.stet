@@ -18,15 +18,19 @@ pub type Track { pub readonly records: List<Record> }
   claim @records.sorted((a, b) => a.time < b.time)
 
 pub fn Track.of(records: [Record]) -> Track {
+  claim every fault: Fault {
+    has_anchor(fault, result.records) == has_anchor(fault, records)
+  }
+
   Track { records: records.sorted_by(record => record.time) }
 }
 
 // The claims spell out the two seconds, so that a slip in `max_age` can't change them too.
-spec fn is_recent(record: Record, fault: Fault) -> Bool {
+pub spec fn is_recent(record: Record, fault: Fault) -> Bool {
   fault.time is some(time) and record.time <= time and time - record.time <= 2s
 }
 
-spec fn is_anchor(record: Record, fault: Fault, records: [Record]) -> Bool {
+pub spec fn is_anchor(record: Record, fault: Fault, records: [Record]) -> Bool {
   is_recent(record, fault)
     and (any logged in records { identical(logged, record) })
     and every other in records {
@@ -34,8 +38,12 @@ spec fn is_anchor(record: Record, fault: Fault, records: [Record]) -> Bool {
     }
 }
 
+pub spec fn has_anchor(fault: Fault, records: [Record]) -> Bool {
+  any record in records { is_recent(record, fault) }
+}
+
 // A fault with no time comes after all that have one.
-spec fn is_before(a: Fault, b: Fault) -> Bool {
+pub spec fn is_before(a: Fault, b: Fault) -> Bool {
   a.time is some(first) and (b.time is none or (b.time is some(second) and first < second))
 }
 
@@ -54,6 +62,8 @@ pub fn tie(faults: [Fault], records: [Record]) -> Findings {
   }
 
   claim result.anchored.size + result.unanchored.size == faults.size
+
+  claim result.unanchored.size == faults.count(fault => not has_anchor(fault, records))
 
   claim every tied in result.anchored { is_anchor(tied.record, tied.fault, records) }
   claim every fault in result.unanchored {
@@ -80,6 +90,8 @@ pub fn tie(faults: [Fault], records: [Record]) -> Findings {
         == in_order[..done].count(found => found == one)
     }
 
+    invariant unanchored.size == in_order[..done].count(found => not has_anchor(found, records))
+
     // No fault that's still to come is earlier than one that's listed, so the order holds.
     invariant every tied in anchored {
       every later in in_order[done..] { not is_before(later, tied.fault) }
@@ -96,6 +108,11 @@ pub fn tie(faults: [Fault], records: [Record]) -> Findings {
 
 // Returns the record that each anchored fault is tied to, in the order of the faults.
 pub fn Track.anchors(self, faults: [Fault]) -> List<Record> {
+  claim result.size == faults.count(fault => has_anchor(fault, @records))
+  claim every record in result {
+    any fault in faults { is_anchor(record, fault, @records) }
+  }
+
   faults.filter_map(fault => find_anchor(@records, fault)).map(at => @records[at])
 }
 

@@ -2,7 +2,7 @@
 import time
 import ./color
 import ./finder { Finder }
-import ./phrases { Phrase }
+import ./phrases { Meaning, Phrase }
 import ./pointing { Record }
 import ./run_on
 import ./spacing
@@ -27,6 +27,14 @@ pub fn Mention.row(self, rows: [Phrase]) -> read Phrase {
   rows.get(@phrase) else panic("a mention's phrase is from this table")
 }
 
+pub spec fn counts_as(mention: Mention, meaning: Meaning, rows: [Phrase]) -> Bool {
+  rows.get(mention.phrase) is some(row) and row.counts_as == meaning
+}
+
+pub spec fn faults_among(mentions: [Mention], rows: [Phrase]) -> [Mention] {
+  mentions.filter(mention => counts_as(mention, :fault, rows))
+}
+
 // Only `add_line` can change a log, so its claims hold for each line of every log.
 pub type ControllerLog {
   pub readonly line_count: Int = 0,
@@ -44,6 +52,8 @@ pub fn ControllerLog.new() -> ControllerLog {
 
 // Returns the mentions that count as faults, in the log's order.
 pub fn ControllerLog.faults(self, rows: [Phrase]) -> List<Mention> {
+  claim result == faults_among(@mentions, rows)
+
   @mentions.filter(mention => mention.row(rows).counts_as == :fault)
 }
 

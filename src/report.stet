@@ -3,7 +3,7 @@ import time
 import unicode { Align }
 import ./anchor { Anchored, Fault, Findings, Track }
 import ./episodes { Episode }
-import ./log { ControllerLog }
+import ./log { ControllerLog, faults_among }
 import ./phrases { Phrase }
 import ./pointing
 
@@ -51,7 +51,8 @@ const unanchored_title: Text =
 
 pub fn render(night: ControllerLog, findings: Findings, phrases: [Phrase]) -> Text {
   // The summary counts as many faults as there are rows.
-  proved require night.faults(phrases).size == findings.anchored.size + findings.unanchored.size
+  proved require faults_among(night.mentions, phrases).size
+    == findings.anchored.size + findings.unanchored.size
   claim result
     == summary(night, findings)
       + "\n\n"
@@ -72,9 +73,36 @@ pub fn render_episodes(
   phrases: [Phrase],
   gap: Duration,
 ) -> Text {
-  proved require night.faults(phrases).size == findings.anchored.size + findings.unanchored.size
+  proved require faults_among(night.mentions, phrases).size
+    == findings.anchored.size + findings.unanchored.size
+  proved require findings.unanchored.size == faults_among(night.mentions, phrases)
+    .count(fault => not anchor.has_anchor(fault, night.records))
+
+  spec listed = episodes.group(night.mentions, phrases, gap)
+  claim result
+    == summary(night, findings)
+      + ", "
+      + counted(listed.size, "episode")
+      + "\n\n"
+      + section(
+        episodes_title(gap),
+        episode_columns,
+        episode_rows(listed, Track.of(night.records), phrases),
+      )
+
+  // The episodes' counts add up to the summary's.
+  claim listed.sum(episode => episode.faults.size)
+    == findings.anchored.size + findings.unanchored.size
+  claim listed.sum(
+    episode => episode.faults.count(fault => not anchor.has_anchor(fault, night.records))
+  ) == findings.unanchored.size
 
   grouped = episodes.group(night.mentions, phrases, gap)
+  proof episodes.counts_add_up(
+    grouped,
+    faults_among(night.mentions, phrases),
+    fault => not anchor.has_anchor(fault, night.records),
+  )
   rows = episode_rows(grouped, Track.of(night.records), phrases)
   "{summary(night, findings)}, {grouped.size.with_noun("episode", "episodes")}\n\n"
     + section(episodes_title(gap), episode_columns, rows)
@@ -208,8 +236,34 @@ fn pointing_cells(tied: Anchored) -> List<Text> {
   ]
 }
 
+spec fn shows_episode(row: [Text], episode: Episode, track: Track, phrases: [Phrase]) -> Bool {
+  first = episode.first()
+  when = if first.time is some(moment) { time.format(moment) } else { "unknown" }
+  unanchored = episode.faults.count(fault => not anchor.has_anchor(fault, track.records))
+  has_cell(row, episode_columns, "time", when)
+    and has_cell(row, episode_columns, "line", signed_decimal(first.line))
+    and phrases.get(first.phrase) is some(phrase)
+    and has_cell(row, episode_columns, "code", phrase.code)
+    and has_cell(row, episode_columns, "phrase", phrase.text)
+    and has_cell(row, episode_columns, "faults", signed_decimal(episode.faults.size))
+    and has_cell(row, episode_columns, "unanchored", signed_decimal(unanchored))
+    and shows_time_to(row, "span", first, episode.last().time)
+    and shows_time_to(row, "cleared", first, episode.cleared)
+}
+
+spec fn shows_time_to(row: [Text], heading: Str, first: Fault, time: Moment?) -> Bool {
+  if first.time is some(start) and time is some(end) {
+    start <= end and has_cell(row, episode_columns, heading, age_text(end - start))
+  } else {
+    has_cell(row, episode_columns, heading, "-")
+  }
+}
+
 // Returns a row for each episode.
 fn episode_rows(grouped: [Episode], track: Track, phrases: [Phrase]) -> List<List<Text>> {
+  claim result.size == grouped.size
+  claim every at, episode in grouped { shows_episode(result[at], episode, track, phrases) }
+
   grouped.map(episode => episode_cells(episode, track, phrases))
 }
 
@@ -239,6 +293,8 @@ fn time_text(when: Moment?) -> Text {
 }
 
 fn elapsed_text(from: Moment?, to: Moment?) -> Text {
+  proved require if from is some(start) and to is some(end) { start <= end }
+
   if from is some(start) and to is some(end) { age_text(end - start) } else { "-" }
 }
 
