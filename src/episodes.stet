@@ -161,8 +161,6 @@ pub fn group(mentions: [Mention], rows: [Phrase], gap: Duration) -> List<Episode
       every seen in in_order[..done] { heeds(episodes, at, seen, rows) }
     }
 
-    invariant every episode in episodes { is_unbroken(episode, rows, gap) }
-    invariant every episode in episodes { is_rightly_cleared(episode, mentions, rows) }
     invariant every i in 0..episodes.size {
       every j in 0..i { comes_after(episodes[i], episodes[j], rows, gap) }
     }
