@@ -1,6 +1,6 @@
 # faultsort
 
-Finds the faults in an antenna controller's log, ties each to the pointing record in the two seconds before it, and shows how far the dish was from where it was told to point. Faults with no such record are listed separately.
+Finds the faults in an antenna controller's log, ties each to the pointing record in the two seconds before it, and shows how far the dish was from where it was told to point. Faults with no such record are listed separately. With `--episodes`, it gives one row for each incident instead.
 
 `stet build` writes the program to tmp/main. It takes a phrase table and a log, which may also come from standard input:
 
@@ -22,6 +22,35 @@ time                      line  code  severity  phrase
 
 Faults are listed in order of time, in UTC. `line` and `record` are line numbers in the log, `age` is how much older the record is than the fault, and `az` and `el` are the actual position. An azimuth error is the plain difference, with no wrap at north: commanded 359.99° and actual 0.01° give -359.98°.
 
+## Episodes
+A fault chatters until it clears. `--episodes` groups each code's faults, and prints this in place of the two tables:
+
+```
+9 lines (0 damaged), 2 pointing records, 5 faults (2 unanchored), 3 episodes
+
+Episodes (gap 30s; errors are the worst, actual minus commanded, in deg)
+time                      line  code  severity        phrase          faults  unanchored    span   cleared        az       el   az_err  el_err
+2027-01-06T23:00:01.400Z     3  D110  major/critical  az drive fault       3           1  7.600s  300.000s  181.2000  45.1100  -0.2500  0.0100
+2027-01-06T23:00:02.100Z     5  E200  minor           encoder glitch       1           0  0.000s         -  181.2500  45.2050  -0.2500  0.0050
+2027-01-06T23:06:00.000Z     9  D100  minor           drive fault          1           1  0.000s         -         -        -        -       -
+```
+
+Each code's faults and clears are taken in order of time, then of line, then of place in the line. Other codes never affect them.
+- A fault joins the episode of the fault before it, if it's at most the gap later and no clear comes between them. Otherwise it starts an episode. `--gap N` sets the gap in whole seconds, from 0 to 86400. It's 30 if left out, and needs `--episodes`.
+- A clear ends its code's latest episode, however late it comes. If there's none, or that one was already cleared, it does nothing.
+- A fault with no time is an episode by itself, never cleared. A clear with no time does nothing.
+
+Episodes are in the order of their first faults. A cell with no value holds `-`.
+
+| Column | What it holds |
+|-|-|
+| `time`, `line`, `code`, `phrase` | Those of the first fault. |
+| `severity` | The episode's different severities, in order of appearance. |
+| `faults`, `unanchored` | How many faults it has, and how many of those are unanchored. |
+| `span`, `cleared` | The time from its first fault to its last, and to its clear. |
+| `az`, `el` | Those of its first anchored fault. |
+| `az_err`, `el_err` | The largest in size among its anchored faults, chosen separately and before rounding. The earlier fault wins a tie. An azimuth error's size is measured the short way round, so 359.9 is smaller than 0.2, but it's printed as in its fault's own row. |
+
 ## The phrase table
 It's a CSV file with a header. Codes and severities are any one line of text, and other columns are ignored.
 
@@ -29,7 +58,16 @@ It's a CSV file with a header. Codes and severities are any one line of text, an
     D100,minor,drive fault
     D111,critical,az drive fault latched
 
-A table is refused if a code, a severity or a phrase holds a line break (CR or LF), which is how two stray quotes show. Other columns may hold line breaks, since notes often do. So two stray quotes in such a column aren't noticed, and the rows that they swallow are never searched for.
+It may also have a column `counts_as`, which holds `fault`, `clear` or `ignore`, in any case. Blank or absent means `fault`.
+
+    code,severity,phrase,counts_as
+    D110,major,az drive fault,
+    D110,,az drive fault cleared,clear
+    ,,no drive fault,ignore
+
+A `clear` phrase says that its code's fault is over, and an `ignore` phrase is harmless. Both match and overlap like any phrase, so "no drive fault" hides "drive fault", but no report lists or counts them. Their severity may be blank, and so may an `ignore` row's code. A table is refused if it has any other `counts_as`, a `clear` whose code has no `fault` row, or no `fault` row at all.
+
+A table is also refused if a code, a severity or a phrase holds a line break (CR or LF), which is how two stray quotes show. Other columns may hold line breaks, since notes often do. So two stray quotes in such a column aren't noticed, and the rows that they swallow are never searched for.
 
 A phrase matches whole words within one line, whatever their spacing and the case of A to Z. A word is a run of ASCII letters and digits. Where phrases overlap, even in part, only the longest is reported.
 
@@ -58,27 +96,31 @@ A terminal's color codes are removed from each line before anything else is read
 These hold for every run that prints its report. They start from the table's rows and the log's lines, and end at the cells of the printed tables. Times are compared as they're read: to the microsecond, and with a leap second as the second after it.
 
 - **Color codes.** A line that has no ESC is read the same with any color codes added to it, anywhere. The rules below are about a line once its codes are removed.
-- **Phrases.** Each phrase that's reported is in its line as whole words, and no two of them overlap. Every other whole-word occurrence of a phrase overlaps a reported one that has more characters, or has as many and starts no later.
-- **No fault is lost or listed twice.** Every line is searched, apart from its time, unless it's blank or a whole pointing record. Each phrase that's reported is one fault, with that line's number and time. Lines that were seen to run together are searched one by one, each with its own time. Each fault gets one row, as anchored or as unanchored, and the summary's counts agree with the rows, records and damaged lines. Each table is in order of time.
+- **Phrases.** Each phrase that's kept, whatever it counts as, is in its line as whole words, and no two of them overlap. Every other whole-word occurrence of a phrase overlaps a kept one that has more characters, or has as many and starts no later.
+- **No fault is lost or listed twice.** Every line is searched, apart from its time, unless it's blank or a whole pointing record. Each `fault` phrase that's kept is one fault, with that line's number and time, and a `clear` or `ignore` phrase is none. Lines that were seen to run together are searched one by one, each with its own time. Without `--episodes`, each fault gets one row, as anchored or as unanchored, and the summary's counts agree with the rows, records and damaged lines. Each table is in order of time.
 - **Anchors.** An anchored fault has the latest of the records that were read at or before its time, and that record is at most two seconds older. An unanchored fault has no such record.
-- **Errors.** A record's eight numbers are the ones in its line, each in its place, and a whole record on a line of its own is refused only if a difference overflows. Each error is the actual value minus the commanded one, in floating point, and each cell is under its own heading. An age is rounded to the nearest millisecond.
+- **Errors.** A record's eight numbers are the ones in its line, each in its place, and a whole record on a line of its own is refused only if a difference overflows. In a fault's own row, each error is the actual value minus the commanded one, in floating point, and each cell is under its own heading. An age is rounded to the nearest millisecond.
+- **Episodes.** Every fault is in exactly one episode, of its own code. Each episode gets one row, in order of time, and their `faults` and `unanchored` add up to the summary's. An episode's faults are in order of time, each at most the gap after the one before, so one with no time is by itself. Two episodes of a code are apart only if the first was cleared, or the second has no time or starts more than the gap after the first one's last fault. `time`, `line`, `code`, `phrase`, `faults`, `unanchored`, `span` and `cleared` hold what's said above.
+- **Clears.** An episode is only cleared by a clear of its own code, no earlier than its last fault and no later than the start of that code's next episode. If a clear is later than the first fault of an episode of its code, then that episode has no fault later than the clear, and by then it's cleared or the next has begun.
 - **Damaged lines.** A line that isn't blank is damaged exactly if another was seen to run into it, no time was read from it, it was refused as a pointing record, or it's an event with an ESC left in it. A line is tried as a record if its text starts with the word `POINT`, has `POINT cmd` with no ASCII letter straight before it, or has the word `act` with four numbers on each side. Each damaged line is named on standard error, and the exit code is 1 exactly if there is one. A time that's read is the one that the line starts with. One with no offset isn't read as UTC if the next word is an offset such as `+0200`.
 
 Only tested:
 - reading the phrase table, and that a good table is accepted
+- reading `--episodes` and `--gap`, and the title that gives the gap
+- an episode's `severity`, `az`, `el`, `az_err` and `el_err`
 - cutting the log into lines, passing each one on, and seeing that one has run into another
 - what's removed from a line that has a stray ESC, and dropping a byte-order mark
 - that a record with one character changed, added or dropped is still read, or else named
 - which characters count as spaces, beyond ASCII's
 - that a good time is accepted, if it has a space for its `T` or has no offset
-- which record is chosen, and how faults are ordered, when times are equal
+- which record is chosen, and how faults, clears and episodes are ordered, when times are equal
 - rounding angles and rates, and laying out the cells as text
 - the exit codes 2 and 3
 
-The whole report, standard error and the exit code are compared with a slow model, on generated tables and logs.
+Both reports, standard error and the exit code are compared with a slow model, on generated tables and logs.
 
-Checked on each run: the search library checks the tables that it builds, which its proofs rely on. The report checks that a fault's phrase is in the table and that an anchored fault has a time. Those are the only places where this program's own code can panic, short of running out of memory.
+Checked on each run: the search library checks the tables that it builds, which its proofs rely on. The report checks that a phrase that was found is in the table and that an anchored fault has a time. Those are the only places where this program's own code can panic, short of running out of memory.
 
 Damage that leaves a well-formed line isn't noticed. That includes a changed digit, a record that's cut off inside its last number, and a line ending that's lost after a space or a punctuation mark, which gives the next line's faults the earlier time.
 
-The records and faults are kept in memory. A 70 MB log of twelve hours, with 10,000 phrases, took half a second and 140 MB.
+The records and the phrases that are found are kept in memory. A 70 MB log of twelve hours, with 10,000 phrases, took half a second and 140 MB. A million anchored faults took 1.5 seconds and 400 MB as one episode, and 3 seconds and 1.1 GB as a million.
