@@ -4,16 +4,18 @@
 None.
 
 ## Rules that must always hold
-1. No fault is lost or listed twice. Each is either tied to a pointing record or listed as unanchored.
+1. No fault in the window is lost or listed twice. Each is either tied to a pointing record or listed as unanchored.
 2. Where fault phrases overlap, only the longest is reported.
 3. A fault is tied to the latest pointing record at or before its time, and never to one more than two seconds older.
-4. A fault is unanchored only if it has no such record.
+4. A fault is unanchored only if the whole log has no such record, whatever the window.
 5. Each pointing error is actual minus commanded, component by component.
 6. A line that can't be read is never passed over in silence.
 7. Adding color codes anywhere in the lines of a log that has no ESC never changes the report, the warnings or the exit code.
 8. A pointing record with any one character changed, added or dropped is either still read as a record or named as damaged.
 9. A `clear` or `ignore` phrase is never listed or counted as a fault.
 10. Every fault of the ordinary report is in exactly one episode, of its own code, so the episodes' counts add up to the summary's.
+11. When one window ends where the next begins, each fault whose time is in their span is in exactly one of the two reports.
+12. Without `--from` and `--to`, the window is the whole log, and the report has no `Window` line.
 
 ## Other rules
 - Of two overlapping phrases with the same number of characters, the one that starts first is reported.
@@ -31,6 +33,9 @@ None.
 - The gap is compared to the microsecond, so a fault that's 30.000001s after the one before starts a new episode.
 - An episode's errors are compared by their floating-point values, so two that are equal on paper may not tie: 1.1 - 1 is larger than 0.9 - 1.
 - Whole turns don't count toward an azimuth error's size, so 720.1 is smaller than 0.2. An elevation error's size is its plain absolute value.
+- A window's TIME has nothing before or after it, not even a space or a color code, so `2027-01-06 23:10:00 +0000` is refused. Any of Unicode's spaces may stand for its `T`, as in the log.
+- A window's times are read like the log's before they're compared, so two that differ only past the microsecond are refused as equal.
+- If `--from` or `--to` is given twice, the last one counts.
 - In the table and the log, each of Unicode's spaces, such as the no-break space, is read as an ordinary one.
 - A time has to be followed by a space, a tab or the end of the line. One with no offset may be followed by `+0000`, which leaves no doubt about it.
 - Times are read to the microsecond, and finer digits are dropped. A leap second is read as the second after it. It can only be at 23:59:60 UTC on June 30 or December 31, and any other second 60 makes the line damaged. So a fault at 23:59:60.5 can be tied to a record from 00:00:00.4, and an age across a leap second is a second short.
