@@ -183,6 +183,14 @@ spec fn spells_time(stamp: [u8], moment: Moment) -> Bool {
   )
 }
 
+// Reads a time that's written like a line's, with nothing before or after it.
+pub fn parse_time(text: Str) -> Moment? {
+  claim if result is some(moment) { spells_time(spacing.plain(text), moment) }
+
+  stamp = spacing.plain(text)
+  time.parse(stamp) else time_without_offset(stamp, "")
+}
+
 // Returns the time that the line starts with and the rest, or none and the whole line.
 fn split_time(line: Str) -> (Moment?, Str) {
   // A time is never made up, and nothing but a time is kept from the search.

@@ -122,6 +122,22 @@ test "a garbled byte anywhere in a time makes the line damaged" {
   expect log.mentions == [Mention { line: 1, time: none, phrase: 0 }]
 }
 
+test "a time by itself is read as it is at the start of a line" {
+  date = each("2016-12-31", "2027-02-30", "9999-12-31")
+  separator = each("T", "t", " ", "\u{a0}", "\t", "  ")
+  clock = each("23:59:59", "23:59:60", "23:59:59.9999999", "23:59")
+  offset = each("", "Z", "+02", "-0330", "+05:45", "+2")
+  stamp = "{date}{separator}{clock}{offset}"
+  expect parse_time(stamp)?.micros() == micros(stamp)
+}
+
+test "a time by itself has nothing before or after it" {
+  stamp = each("2017-01-01T00:00:00Z", "2017-01-01 00:00:00")
+  expect parse_time(stamp)?.micros() == new_year
+  expect parse_time(stamp + each(" ", "\n", " +0000", " +0200", " UTC", "\u{1b}[0m")) is none
+  expect parse_time(each(" ", "at ", "\u{feff}") + stamp) is none
+}
+
 // Each of these can stand where a line ending was lost.
 table Joint  | text: Str {
   nothing    | ""
