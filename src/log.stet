@@ -6,6 +6,7 @@ import ./phrases { Meaning, Phrase }
 import ./pointing { Record }
 import ./run_on
 import ./spacing
+import ./window { Window, is_within }
 
 pub table Damage | message: Str {
   no_time        | "no time can be read at the start of the line"
@@ -50,11 +51,18 @@ pub fn ControllerLog.new() -> ControllerLog {
   ControllerLog {}
 }
 
-// Returns the mentions that count as faults, in the log's order.
-pub fn ControllerLog.faults(self, rows: [Phrase]) -> List<Mention> {
-  claim result == faults_among(@mentions, rows)
+// Returns the window's mentions, in the log's order.
+pub fn ControllerLog.mentions_within(self, window: Window) -> List<Mention> {
+  claim result == @mentions.filter(mention => is_within(mention.time, window))
 
-  @mentions.filter(mention => mention.row(rows).counts_as == :fault)
+  @mentions.filter(mention => window.has(mention.time))
+}
+
+// Returns the window's mentions that count as faults, in the log's order.
+pub fn ControllerLog.faults(self, window: Window, rows: [Phrase]) -> List<Mention> {
+  claim result == faults_among(@mentions_within(window), rows)
+
+  @mentions_within(window).filter(mention => mention.row(rows).counts_as == :fault)
 }
 
 // Takes a line as it was logged, with any color codes or byte-order mark.

@@ -1,4 +1,4 @@
-// faultsort [--episodes [--gap N]] PHRASES [LOG]
+// faultsort [--episodes [--gap N]] [--from TIME] [--to TIME] PHRASES [LOG]
 
 // A panic would lose the whole night's report.
 must only panic explicitly
@@ -6,15 +6,30 @@ must only panic explicitly
 import cli
 import io
 import system
+import time
 import ./anchor
 import ./finder { Finder }
 import ./log { ControllerLog }
 import ./phrases { Phrase }
 import ./report
+import ./window { Window }
 
 const default_gap_seconds = 30
 
 type GapSeconds = Int where 0 <= it <= 86_400
+
+// A time on the command line, which is written like a log line's.
+type LogTime { moment: Moment }
+
+LogTime is Shown {
+  fn text(self) -> Text { time.format(@moment) }
+}
+
+LogTime is FromText {
+  misfit = "must be a date and a time, such as 2027-01-06T23:10:00Z"
+
+  fn read(text: Str) -> LogTime? { LogTime { moment: try log.parse_time(text) } }
+}
 
 // Finds the faults in an antenna controller's log, and ties each to the pointing record in the two
 // seconds before it.
@@ -23,9 +38,16 @@ data Options {
   log: cli.FileOrDash?,  // the controller's log; standard input if it's - or left out
   episodes: Bool,        // print a row for each incident, and not for each fault
   gap: GapSeconds?,      // the most seconds between two faults of one episode; 30 if it's left out
-} where episodes or gap is none, "--gap needs --episodes"
+  from: LogTime?,        // report from this time on; it's written as in the log, and UTC by default
+  to: LogTime?,          // report up to this time, but not including it
+}
+  where episodes or gap is none, "--gap needs --episodes",
+    not (from is some(start) and to is some(end) and start.moment >= end.moment),
+    "--from has to be earlier than --to"
 
-Options is cli.Cli { phrases as "PHRASES", log as "LOG", gap as "--gap N" }
+Options is cli.Cli {
+  phrases as "PHRASES", log as "LOG", gap as "--gap N", from as "--from TIME", to as "--to TIME"
+}
 
 // Which report to print.
 type View = faults | episodes(gap: Duration)
@@ -37,6 +59,8 @@ fn Options.view(self) -> View {
     :faults
   }
 }
+
+fn Options.window(self) -> Window { Window { from: @from?.moment, to: @to?.moment } }
 
 // The ways that a run can fail. Each one holds the message for the user.
 type Failure = bad_input(Text) | write_failed(Text)
@@ -68,9 +92,10 @@ fn run(options: Options) -> u8 {
     last read_phrases returned rows and searcher.texts == rows.map(row => row.text)
   }
 
-  claim before publish(night, rows, view) {
+  claim before publish(night, rows, view, window) {
     publish.calls.size == 0
       and view == options.view()
+      and window == options.window()
       and (last read_log returned read and identical(read, night))
       and (last read_phrases returned table_rows and table_rows == rows)
   }
@@ -84,16 +109,16 @@ fn run(options: Options) -> u8 {
   rows = read_phrases(options.phrases)
   searcher = Finder.of(rows) else fail Failure.bad_input("phrase table: too large to search for")
   night = read_log(options.log?.path(), searcher)
-  publish(night, rows, options.view())
+  publish(night, rows, options.view(), options.window())
 }
 
 // Names the damaged lines, prints the report and returns the exit code.
-fn publish(night: ControllerLog, rows: [Phrase], view: View) -> u8 {
+fn publish(night: ControllerLog, rows: [Phrase], view: View, window: Window) -> u8 {
   claim if succeeds {
-    tied = anchor.tie(night.faults(rows), night.records)
+    tied = anchor.tie(night.faults(window, rows), night.records)
     match view {
-      :faults => io.printed() == report.render(night, tied, rows).bytes
-      :episodes(gap) => io.printed() == report.render_episodes(night, tied, rows, gap).bytes
+      :faults => io.printed() == report.render(night, window, tied, rows).bytes
+      :episodes(gap) => io.printed() == report.render_episodes(night, window, tied, rows, gap).bytes
     }
   }
 
@@ -112,10 +137,11 @@ fn publish(night: ControllerLog, rows: [Phrase], view: View) -> u8 {
     io.print_error("faultsort: log line {damaged.line}: {damaged.damage.message}")
   }
 
-  findings = anchor.tie(night.faults(rows), night.records)
+  // All of the records are used, since a fault's own may be just before the window.
+  findings = anchor.tie(night.faults(window, rows), night.records)
   text = match view {
-    :faults => report.render(night, findings, rows)
-    :episodes(gap) => report.render_episodes(night, findings, rows, gap)
+    :faults => report.render(night, window, findings, rows)
+    :episodes(gap) => report.render_episodes(night, window, findings, rows, gap)
   }
 
   io.with_stdout(add => add(text)) catch e {

@@ -18,10 +18,21 @@ const table_with_clears = """
 
   """
 
+const table_for_passes = """
+  code,severity,phrase,counts_as
+  D100,minor,drive fault,
+  D110,major,az drive fault,
+  D110,,az drive fault cleared,clear
+  E200,minor,encoder glitch,
+  E200,,encoder glitch cleared,clear
+
+  """
+
 fn with_tool(scene: fn()) {
   scenarios.run(main, autostart: false, () => {
     write_file("phrases.csv", sample_phrases)
     write_file("clears.csv", table_with_clears)
+    write_file("passes.csv", table_for_passes)
     write_file("night.log", sample_log)
     scene()
   })
@@ -578,5 +589,212 @@ test "clears keep their own times and places in lines that ran together" with sc
       "2027-01-06T23:00:01.000Z 1 E200 minor encoder glitch 1 1 0.000s 4.000s - - - -",
       "2027-01-06T23:00:05.000Z 1 E200 minor encoder glitch 1 1 0.000s 0.000s - - - -",
     ]
+  })
+}
+
+const night_of_passes = """
+  2027-01-06T23:05:00Z POINT cmd 170 45 0.01 0 act 169.99 45.002 0.01 0
+  2027-01-06T23:05:00.500Z encoder glitch
+  2027-01-06T23:09:59.999999Z drive fault
+  2027-01-06T23:10:00Z az drive fault
+  2027-01-06T23:14:05Z POINT cmd 181.25 45 0.01 0 act 181.238 45.002 0.01 0
+  2027-01-06T23:14:05.400Z ACU: az drive fault
+  2027-01-06T23:19:59.999999Z encoder glitch
+  2027-01-06T23:20:00Z POINT cmd 190 45 0.01 0 act 190.02 45.002 0.01 0
+  2027-01-06T23:20:00Z drive fault
+  2027-01-06T23:25:00Z POINT cmd 195 45 0.01 0 act 195.03 45.002 0.01 0
+
+  """
+
+const one_pass = "--from 2027-01-06T23:10:00Z --to 2027-01-06T23:20:00Z"
+
+test "a window includes --from and excludes --to, to the microsecond" with scenarios {
+  stdout = """
+    Window: from 2027-01-06T23:10:00.000Z to 2027-01-06T23:20:00.000Z
+    10 lines (0 damaged), 1 pointing record, 3 faults (2 unanchored)
+
+    Anchored faults (errors are actual minus commanded, in deg and deg/s)
+    time                      line  code  severity  phrase          record     age        az       el   az_err  el_err  az_rate_err  el_rate_err
+    2027-01-06T23:14:05.400Z     6  D110  major     az drive fault       5  0.400s  181.2380  45.0020  -0.0120  0.0020     0.000000     0.000000
+
+    Unanchored faults (no pointing record in the 2s before)
+    time                         line  code  severity  phrase
+    2027-01-06T23:10:00.000Z        4  D110  major     az drive fault
+    2027-01-06T23:19:59.999999Z     7  E200  minor     encoder glitch
+
+    """
+  with_tool(() => {
+    expect run_command("{one_pass} passes.csv", input: night_of_passes) == CommandResult { stdout }
+  })
+}
+
+test "--from alone leaves the end open, and may have an offset" with scenarios {
+  stdout = """
+    Window: from 2027-01-06T23:20:00.000Z
+    10 lines (0 damaged), 2 pointing records, 1 fault (0 unanchored)
+
+    Anchored faults (errors are actual minus commanded, in deg and deg/s)
+    time                      line  code  severity  phrase       record     age        az       el  az_err  el_err  az_rate_err  el_rate_err
+    2027-01-06T23:20:00.000Z     9  D100  minor     drive fault       8  0.000s  190.0200  45.0020  0.0200  0.0020     0.000000     0.000000
+
+    Unanchored faults (no pointing record in the 2s before)
+    none
+
+    """
+  with_tool(() => {
+    expect run_command("--from 2027-01-07T01:20:00+02:00 passes.csv", input: night_of_passes)
+      == CommandResult { stdout }
+  })
+}
+
+test "--to alone leaves the start open, and is UTC with no offset" with scenarios {
+  stdout = """
+    Window: to 2027-01-06T23:10:00.000Z
+    10 lines (0 damaged), 1 pointing record, 2 faults (1 unanchored)
+
+    Anchored faults (errors are actual minus commanded, in deg and deg/s)
+    time                      line  code  severity  phrase          record     age        az       el   az_err  el_err  az_rate_err  el_rate_err
+    2027-01-06T23:05:00.500Z     2  E200  minor     encoder glitch       1  0.500s  169.9900  45.0020  -0.0100  0.0020     0.000000     0.000000
+
+    Unanchored faults (no pointing record in the 2s before)
+    time                         line  code  severity  phrase
+    2027-01-06T23:09:59.999999Z     3  D100  minor     drive fault
+
+    """
+  with_tool(() => {
+    expect run_command("--to '2027-01-06 23:10:00' passes.csv", input: night_of_passes)
+      == CommandResult { stdout }
+  })
+}
+
+test "a fault with no time is in any window, and damage outside it is still named" with scenarios {
+  input = """
+    2027-01-06T23:30:00Z drive fault
+    2027-01-06T23:12:01Z az drive fault
+    garbled encoder glitch
+    2027-01-06T23:00:00Z POINT cmd 1 2 drive fault
+    2027-01-06T23:12:00Z POINT cmd 175 45 0.01 0 act 174.95 45.002 0.01 0
+    2027-01-06T23:40:00Z POINT cmd 200 45 0.01 0 act 200 45.002 0.01 0
+
+    """
+  stdout = """
+    Window: from 2027-01-06T23:10:00.000Z to 2027-01-06T23:20:00.000Z
+    6 lines (2 damaged), 1 pointing record, 2 faults (1 unanchored)
+
+    Anchored faults (errors are actual minus commanded, in deg and deg/s)
+    time                      line  code  severity  phrase          record     age        az       el   az_err  el_err  az_rate_err  el_rate_err
+    2027-01-06T23:12:01.000Z     2  D110  major     az drive fault       5  1.000s  174.9500  45.0020  -0.0500  0.0020     0.000000     0.000000
+
+    Unanchored faults (no pointing record in the 2s before)
+    time     line  code  severity  phrase
+    unknown     3  E200  minor     encoder glitch
+
+    """
+  stderr = """
+    faultsort: log line 3: no time can be read at the start of the line
+    faultsort: log line 4: {bad_record}
+
+    """
+  with_tool(() => {
+    expect run_command("{one_pass} passes.csv", input: input)
+      == CommandResult { exit_code: 1, stdout, stderr }
+  })
+}
+
+test "episodes are made from the window's faults and clears alone" with scenarios {
+  input = """
+    2027-01-06T23:09:40Z az drive fault
+    2027-01-06T23:09:55Z az drive fault
+    2027-01-06T23:10:09Z POINT cmd 172 45 0.01 0 act 171.75 45.002 0.01 0
+    2027-01-06T23:10:10Z az drive fault
+    2027-01-06T23:10:20Z az drive fault
+    2027-01-06T23:10:25Z az drive fault cleared
+    2027-01-06T23:19:49Z POINT cmd 189 45 0.01 0 act 189.04 45.002 0.01 0
+    2027-01-06T23:19:50Z encoder glitch
+    2027-01-06T23:20:04Z POINT cmd 190 45 0.01 0 act 190.5 45.002 0.01 0
+    2027-01-06T23:20:05Z encoder glitch
+    2027-01-06T23:20:06Z encoder glitch cleared
+
+    """
+  stdout = """
+    Window: from 2027-01-06T23:10:00.000Z to 2027-01-06T23:20:00.000Z
+    11 lines (0 damaged), 2 pointing records, 3 faults (1 unanchored), 2 episodes
+
+    Episodes (gap 30s; errors are the worst, actual minus commanded, in deg)
+    time                      line  code  severity  phrase          faults  unanchored     span  cleared        az       el   az_err  el_err
+    2027-01-06T23:10:10.000Z     4  D110  major     az drive fault       2           1  10.000s  15.000s  171.7500  45.0020  -0.2500  0.0020
+    2027-01-06T23:19:50.000Z     8  E200  minor     encoder glitch       1           0   0.000s        -  189.0400  45.0020   0.0400  0.0020
+
+    """
+  with_tool(() => {
+    expect run_command("--episodes {one_pass} passes.csv", input: input) == CommandResult { stdout }
+  })
+}
+
+test "a window with nothing in it is no error" with scenarios {
+  stdout = """
+    Window: from 2027-01-06T23:15:00.250Z to 2027-01-06T23:16:00.000001Z
+    10 lines (0 damaged), 0 pointing records, 0 faults (0 unanchored), 0 episodes
+
+    Episodes (gap 30s; errors are the worst, actual minus commanded, in deg)
+    none
+
+    """
+  with_tool(() => {
+    expect run_command(
+      "--episodes --from 2027-01-06T23:15:00.25Z --to 2027-01-06T23:16:00.000001Z passes.csv",
+      input: night_of_passes,
+    ) == CommandResult { stdout }
+  })
+}
+
+test "a fault keeps a record from just before the window, which isn't counted" with scenarios {
+  input = """
+    2027-01-06T23:09:58Z POINT cmd 170 45 0.01 0 act 169.75 45.5 0.01 0
+    2027-01-06T23:10:00Z drive fault
+    2027-01-06T23:10:00.000001Z drive fault
+
+    """
+  summary = "3 lines (0 damaged), 0 pointing records, 2 faults (1 unanchored)"
+  with_tool(() => {
+    faults = run_command("{one_pass} passes.csv", input: input).stdout.lines()
+    expect faults[1] == summary
+    expect faults[2..] == run_command("passes.csv", input: input).stdout.lines()[1..]
+
+    episodes = run_command("--episodes {one_pass} passes.csv", input: input).stdout.lines()
+    expect episodes[1] == "{summary}, 1 episode"
+    expect episodes[5..].map(row => phrases.single_spaced(row)) == [
+      "2027-01-06T23:10:00.000Z 2 D100 minor drive fault 2 1 0.000s - 169.7500 45.5000 -0.2500 0.5000",
+    ]
+  })
+}
+
+test "a window's time that isn't like a log line's gives the exit code 2" with scenarios {
+  option = each("--from", "--to")
+  text = each("23:10:00", "2027-01-06", "", "2027-01-06 23:10:00 +0200", "2027-01-06T23:10:00Z x")
+  with_tool(() => {
+    run = run_command("{option} '{text}' passes.csv", input: night_of_passes)
+    expect run.exit_code == 2 and run.stdout == "" and run.stderr.contains(option)
+  })
+}
+
+test "a --from that isn't earlier than --to gives the exit code 2" with scenarios {
+  (from, to) = each(
+    ("2027-01-07T01:10:00+02:00", "2027-01-06T23:10:00Z"),
+    ("2027-01-06T23:10:00.000001Z", "2027-01-06T23:10:00Z"),
+    ("2027-01-06T23:10:00.0000001Z", "2027-01-06T23:10:00.0000009Z"),
+  )
+  stderr = "faultsort: --from has to be earlier than --to (see --help)\n"
+  with_tool(() => {
+    expect run_command("--from {from} --to {to} passes.csv", input: night_of_passes)
+      == CommandResult { exit_code: 2, stderr }
+  })
+}
+
+test "the last --from and the last --to count" with scenarios {
+  earlier = "--from 2027-01-08T00:00:00Z --to 2027-01-05T00:00:00Z"
+  with_tool(() => {
+    expect run_command("{earlier} {one_pass} passes.csv", input: night_of_passes)
+      == run_command("{one_pass} passes.csv", input: night_of_passes)
   })
 }

@@ -6,6 +6,7 @@ import ./episodes { Episode }
 import ./log { ControllerLog, faults_among }
 import ./phrases { Phrase }
 import ./pointing
+import ./window { Window, is_within }
 
 const angle_places = 4
 const rate_places = 6
@@ -49,12 +50,12 @@ const anchored_title = "Anchored faults (errors are actual minus commanded, in d
 const unanchored_title: Text =
   "Unanchored faults (no pointing record in the {anchor.max_age} before)"
 
-pub fn render(night: ControllerLog, findings: Findings, phrases: [Phrase]) -> Text {
+pub fn render(night: ControllerLog, window: Window, findings: Findings, phrases: [Phrase]) -> Text {
   // The summary counts as many faults as there are rows.
-  proved require faults_among(night.mentions, phrases).size
+  proved require faults_among(night.mentions_within(window), phrases).size
     == findings.anchored.size + findings.unanchored.size
   claim result
-    == summary(night, findings)
+    == summary(night, window, findings)
       + "\n\n"
       + section(anchored_title, anchored_columns, anchored_rows(findings.anchored, phrases))
       + "\n"
@@ -63,24 +64,26 @@ pub fn render(night: ControllerLog, findings: Findings, phrases: [Phrase]) -> Te
   anchored = section(anchored_title, anchored_columns, anchored_rows(findings.anchored, phrases))
   unanchored =
     section(unanchored_title, fault_columns, unanchored_rows(findings.unanchored, phrases))
-  "{summary(night, findings)}\n\n{anchored}\n{unanchored}"
+  "{summary(night, window, findings)}\n\n{anchored}\n{unanchored}"
 }
 
 // Gives the same summary as `render`, and then the episodes in place of its two tables.
 pub fn render_episodes(
   night: ControllerLog,
+  window: Window,
   findings: Findings,
   phrases: [Phrase],
   gap: Duration,
 ) -> Text {
-  proved require faults_among(night.mentions, phrases).size
+  proved require faults_among(night.mentions_within(window), phrases).size
     == findings.anchored.size + findings.unanchored.size
-  proved require findings.unanchored.size == faults_among(night.mentions, phrases)
-    .count(fault => not anchor.has_anchor(fault, night.records))
+  proved require findings.unanchored.size
+    == faults_among(night.mentions_within(window), phrases)
+      .count(fault => not anchor.has_anchor(fault, night.records))
 
-  spec listed = episodes.group(night.mentions, phrases, gap)
+  spec listed = episodes.group(night.mentions_within(window), phrases, gap)
   claim result
-    == summary(night, findings)
+    == summary(night, window, findings)
       + ", "
       + counted(listed.size, "episode")
       + "\n\n"
@@ -97,14 +100,14 @@ pub fn render_episodes(
     episode => episode.faults.count(fault => not anchor.has_anchor(fault, night.records))
   ) == findings.unanchored.size
 
-  grouped = episodes.group(night.mentions, phrases, gap)
+  grouped = episodes.group(night.mentions_within(window), phrases, gap)
   proof episodes.counts_add_up(
     grouped,
-    faults_among(night.mentions, phrases),
+    faults_among(night.mentions_within(window), phrases),
     fault => not anchor.has_anchor(fault, night.records),
   )
   rows = episode_rows(grouped, Track.of(night.records), phrases)
-  "{summary(night, findings)}, {grouped.size.with_noun("episode", "episodes")}\n\n"
+  "{summary(night, window, findings)}, {grouped.size.with_noun("episode", "episodes")}\n\n"
     + section(episodes_title(gap), episode_columns, rows)
 }
 
@@ -112,17 +115,29 @@ fn episodes_title(gap: Duration) -> Text {
   "Episodes (gap {gap.seconds()}s; errors are the worst, actual minus commanded, in deg)"
 }
 
+// Returns the line with its ending, or nothing for the whole log.
+fn window_line(window: Window) -> Text {
+  match (window.from, window.to) {
+    (none, none) => ""
+    (some(from), none) => "Window: from {time.format(from)}\n"
+    (none, some(to)) => "Window: to {time.format(to)}\n"
+    (some(from), some(to)) => "Window: from {time.format(from)} to {time.format(to)}\n"
+  }
+}
+
 spec fn counted(count: Int, noun: [u8]) -> [u8] {
   decimal_with_commas(count) + " " + noun + if count == 1 { "" } else { "s" }
 }
 
-fn summary(night: ControllerLog, findings: Findings) -> Text {
+// The window's line, if there is one, comes first.
+fn summary(night: ControllerLog, window: Window, findings: Findings) -> Text {
   claim result
-    == counted(night.line_count, "line")
+    == window_line(window)
+      + counted(night.line_count, "line")
       + " ("
       + decimal_with_commas(night.damaged.size)
       + " damaged), "
-      + counted(night.records.size, "pointing record")
+      + counted(night.records.count(record => is_within(record.time, window)), "pointing record")
       + ", "
       + counted(findings.anchored.size + findings.unanchored.size, "fault")
       + " ("
@@ -130,9 +145,11 @@ fn summary(night: ControllerLog, findings: Findings) -> Text {
       + " unanchored)"
 
   lines = night.line_count.with_noun("line", "lines")
-  records = night.records.size.with_noun("pointing record", "pointing records")
+  records = night.records
+    .count(record => window.has(record.time))
+    .with_noun("pointing record", "pointing records")
   faults = (findings.anchored.size + findings.unanchored.size).with_noun("fault", "faults")
-  "{lines} ({night.damaged.size.with_commas()} damaged), {records}, "
+  "{window_line(window)}{lines} ({night.damaged.size.with_commas()} damaged), {records}, "
     + "{faults} ({findings.unanchored.size.with_commas()} unanchored)"
 }
 
