@@ -371,6 +371,34 @@ fn model_episodes(found: [Found], gap: Int) -> List<Text> {
   rows
 }
 
+// The times that are given to --from and --to.
+data Pass { from: Stamp? = none, to: Stamp? = none }
+
+fn Pass.covers(self, stamp: Stamp?) -> Bool {
+  micros = stamp?.micros() else return true
+  (@from?.micros() else Int.min_value()) <= micros < (@to?.micros() else Int.max_value())
+}
+
+fn Pass.is_refused(self) -> Bool {
+  @from is some(from) and @to is some(to) and to.micros() - from.micros() < 1
+}
+
+fn Pass.ends(self) -> List<(Text, Stamp)> {
+  var ends = List<(Text, Stamp)>()
+  if @from is some(from) { ends.push(("from", from)) }
+  if @to is some(to) { ends.push(("to", to)) }
+  ends
+}
+
+fn Pass.options(self) -> Text {
+  @ends().map(((name, stamp)) => "--{name} '{stamp.logged()}' ").join("")
+}
+
+fn Pass.reported(self) -> List<Text> {
+  ends = @ends().map(((name, stamp)) => "{name} {stamp.reported()}")
+  if ends.is_empty() { [] } else { ["Window: {ends.join(" ")}"] }
+}
+
 fn counted(count: Int, noun: Str) -> Text {
   "{count.with_commas()} {noun}{if count == 1 { "" } else { "s" }}"
 }
@@ -381,10 +409,14 @@ fn model_table(header: Text, rows: List<Text>) -> List<Text> {
 
 // Returns the report's lines, with one space between columns. With a gap, it's the report of
 // episodes.
-fn model_report(lines: [Line], found: [Found], gap: Int?) -> List<Text> {
+fn model_report(lines: [Line], all_found: [Found], gap: Int?, pass: Pass) -> List<Text> {
+  found = all_found.filter(one => pass.covers(one.stamp))
   (anchored, unanchored) = model_rows(found)
   damaged = lines.count(line => line.complaint() is not none)
-  records = counted(lines.count(line => line is :pointing(_, _)), "pointing record")
+  records = counted(
+    lines.count(line => line is :pointing(stamp, _) and pass.covers(stamp)),
+    "pointing record",
+  )
   faults = counted(anchored.size + unanchored.size, "fault")
   header = "time line code severity phrase"
   summary = "{counted(lines.size, "line")} ({damaged.with_commas()} damaged), {records}, "
@@ -427,7 +459,14 @@ fn table_of(phrases: [Text], labels: [Label]) -> Text {
 }
 
 // Runs the program, and compares all that it prints, and its exit code, with the model's.
-fn compare(typed_phrases: [Text], labels: [Label], lines: [Line], line_end: Str, gap: Int? = none) {
+fn compare(
+  typed_phrases: [Text],
+  labels: [Label],
+  lines: [Line],
+  line_end: Str,
+  gap: Int? = none,
+  pass: Pass = Pass {},
+) {
   phrases = typed_phrases.map(phrase => squeezed(phrase))
   var input = List<u8>(), complaints = ""
   for at, line in lines {
@@ -438,9 +477,14 @@ fn compare(typed_phrases: [Text], labels: [Label], lines: [Line], line_end: Str,
   options = if gap is some(seconds) { "--episodes --gap {seconds} " } else { "" }
   scenarios.run(program.main, autostart: false, () => {
     write_file("phrases.csv", table_of(typed_phrases, labels))
-    run = run_command("{options}phrases.csv", input: input)
+    run = run_command("{options}{pass.options()}phrases.csv", input: input)
+    if pass.is_refused() {
+      expect run.exit_code == 2 and run.stdout == ""
+      return
+    }
+
     expect run.stdout.lines().map(line => squeezed(line))
-      == model_report(lines, model_found(lines, phrases, labels), gap)
+      == pass.reported() + model_report(lines, model_found(lines, phrases, labels), gap, pass)
     expect run.stderr == complaints
     expect run.exit_code == if complaints.is_empty() { 0 } else { 1 }
   })
@@ -489,19 +533,32 @@ test "both reports match the model, with clears and harmless phrases" (
   compare(tangled_phrases, mixed_labels, lines, "\n", gap)
 }
 
+type Chatter = List<(Stamp, List<u8>, Reading?)>
+
 // Most of these lines have a fault and a record of their own, so episodes have many errors to
 // compare.
-test "episodes match the model, on a night that chatters" (
-  events: List<(Stamp, List<u8>, Reading?)>,
-  gap: GapSeconds,
-) with scenarios {
+fn chattering(events: Chatter) -> List<Line> {
   var lines = List<Line>()
   for (stamp, rows, reading) in events {
     lines.push(:event(stamp, rows.flat_map(row => [Piece.row(row), Piece.word(:digit)])))
     if reading is some(record) { lines.push(:pointing(stamp, record)) }
   }
 
-  compare(tangled_phrases, mixed_labels, lines, "\n", gap)
+  lines
+}
+
+test "episodes match the model, on a night that chatters" (events: Chatter, gap: GapSeconds)
+    with scenarios {
+  compare(tangled_phrases, mixed_labels, chattering(events), "\n", gap)
+}
+
+test "both reports match the model, in any window" (
+  lines: List<Line>,
+  events: Chatter,
+  gap: GapSeconds?,
+  pass: Pass,
+) with scenarios {
+  compare(tangled_phrases, mixed_labels, lines + chattering(events), "\n", gap, pass)
 }
 
 type Parameter = u8 where it is '0'..='9' | ':' | ';'
