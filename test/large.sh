@@ -27,6 +27,15 @@ awk 'BEGIN {
 [ "$(grep -c ' major ' out)" = 86400 ]
 [ "$(grep -c -e '-0.0120  *0.0010  *-0.011900  *-0.000100$' out)" = 74160 ]
 
+# Two windows that meet have the night's rows between them. The fault where they meet is in the
+# second, and keeps its record from the first.
+"$PROGRAM" --to 2027-01-06T06:00:10Z phrases.csv night.log > early
+"$PROGRAM" --from 2027-01-06T06:00:10Z phrases.csv night.log > late
+[ "$(sed -n 2p early)" = '864,000 lines (0 damaged), 324,180 pointing records, 43,220 faults (6,121 unanchored)' ]
+[ "$(sed -n 2p late)" = '864,000 lines (0 damaged), 323,820 pointing records, 43,180 faults (6,119 unanchored)' ]
+grep ' major ' out | tr -s ' ' | sort > rows
+cat early late | grep ' major ' | tr -s ' ' | sort | cmp - rows
+
 # The same night in color gives the same report.
 awk '{ gsub(/ /, "\033[0m \033[1;31m"); print "\033[32m" $0 "\033[K" }' night.log > colored.log
 "$PROGRAM" phrases.csv colored.log > colored
@@ -72,6 +81,10 @@ summary='2,000,001 lines (0 damaged), 1,000,000 pointing records, 1,000,000 faul
 [ "$(head -n 1 out)" = "$summary, 1 episode" ]
 [ "$(awk 'NR == 5 { print split($4, names, "/"), $8, $9, $10, $11, $12, $13, $14, $15 }' out)" = \
   '10000 1000000 0 999999.000s 1000059.000s 10.5000 20.5000 -1.0000 2.0000' ]
+
+# Without its first day and its clear, the episode starts later and is never cleared.
+"$PROGRAM" --episodes --from 2027-01-02T00:00:00Z --to 2027-01-12T13:47:39Z chatter.csv chatter.log > out
+[ "$(awk 'NR == 6 { print $1, $8, $9, $10, $11 }' out)" = '2027-01-02T00:00:00.000Z 913600 0 913599.000s -' ]
 
 "$PROGRAM" --episodes --gap 0 chatter.csv chatter.log > out
 [ "$(head -n 1 out)" = "$summary, 1,000,000 episodes" ]
