@@ -54,6 +54,7 @@ pub fn ControllerLog.new() -> ControllerLog {
 // Returns the window's mentions, in the log's order.
 pub fn ControllerLog.mentions_within(self, window: Window) -> List<Mention> {
   claim result == @mentions.filter(mention => is_within(mention.time, window))
+  claim if window == Window {} { result == @mentions }
 
   @mentions.filter(mention => window.has(mention.time))
 }
@@ -61,8 +62,39 @@ pub fn ControllerLog.mentions_within(self, window: Window) -> List<Mention> {
 // Returns the window's mentions that count as faults, in the log's order.
 pub fn ControllerLog.faults(self, window: Window, rows: [Phrase]) -> List<Mention> {
   claim result == faults_among(@mentions_within(window), rows)
+  claim every one: Mention {
+    result.count(fault => fault == one)
+      == if is_within(one.time, window) {
+        faults_among(@mentions, rows).count(fault => fault == one)
+      } else {
+        0
+      }
+  }
+
+  // A fault with no time could be from any pass, so no window leaves it out.
+  claim every fault in faults_among(@mentions, rows) {
+    if fault.time is none { result.has(fault) }
+  }
 
   @mentions_within(window).filter(mention => mention.row(rows).counts_as == :fault)
+}
+
+// When one window ends where the next begins, a fault in their span is in one and not the other, as
+// often as it's in the log.
+pub proof fn windows_that_meet(
+  night: ControllerLog,
+  rows: [Phrase],
+  first: Window,
+  next: Window,
+  fault: Mention,
+) {
+  require first.to is not none and first.to == next.from
+  require fault.time is not none and is_within(fault.time, Window { from: first.from, to: next.to })
+
+  spec in_first = faults_among(night.mentions_within(first), rows).count(one => one == fault)
+  spec in_next = faults_among(night.mentions_within(next), rows).count(one => one == fault)
+  claim in_first + in_next == faults_among(night.mentions, rows).count(one => one == fault)
+  claim in_first == 0 or in_next == 0
 }
 
 // Takes a line as it was logged, with any color codes or byte-order mark.

@@ -117,6 +117,8 @@ fn episodes_title(gap: Duration) -> Text {
 
 // Returns the line with its ending, or nothing for the whole log.
 fn window_line(window: Window) -> Text {
+  claim result.is_empty() == (window == Window {})
+
   match (window.from, window.to) {
     (none, none) => ""
     (some(from), none) => "Window: from {time.format(from)}\n"
