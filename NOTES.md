@@ -35,7 +35,7 @@ None.
 - Whole turns don't count toward an azimuth error's size, so 720.1 is smaller than 0.2. An elevation error's size is its plain absolute value.
 - A window's TIME has nothing before or after it, not even a space or a color code, so `2027-01-06 23:10:00 +0000` is refused. Any of Unicode's spaces may stand for its `T`, as in the log.
 - A window's times are read like the log's before they're compared, so two that differ only past the microsecond are refused as equal.
-- If `--from` or `--to` is given twice, the last one counts.
+- If `--from` or `--to` is given twice, only the last one is read.
 - In the table and the log, each of Unicode's spaces, such as the no-break space, is read as an ordinary one.
 - A time has to be followed by a space, a tab or the end of the line. One with no offset may be followed by `+0000`, which leaves no doubt about it.
 - Times are read to the microsecond, and finer digits are dropped. A leap second is read as the second after it. It can only be at 23:59:60 UTC on June 30 or December 31, and any other second 60 makes the line damaged. So a fault at 23:59:60.5 can be tied to a record from 00:00:00.4, and an age across a leap second is a second short.

@@ -1,6 +1,6 @@
 # faultsort
 
-Finds the faults in an antenna controller's log, ties each to the pointing record in the two seconds before it, and shows how far the dish was from where it was told to point. Faults with no such record are listed separately. With `--episodes`, it gives one row for each incident instead.
+Finds the faults in an antenna controller's log, ties each to the pointing record in the two seconds before it, and shows how far the dish was from where it was told to point. Faults with no such record are listed separately. With `--episodes`, it gives one row for each incident instead. `--from` and `--to` narrow either report to one pass.
 
 `stet build` writes the program to tmp/main. It takes a phrase table and a log, which may also come from standard input:
 
@@ -51,6 +51,21 @@ Episodes are in the order of their first faults. A cell with no value holds `-`.
 | `az`, `el` | Those of its first anchored fault. |
 | `az_err`, `el_err` | The largest in size among its anchored faults, chosen separately and before rounding. The earlier fault wins a tie. An azimuth error's size is measured the short way round, so 359.9 is smaller than 0.2, but it's printed as in its fault's own row. |
 
+## One pass
+`--from TIME` and `--to TIME` narrow either report to a window of the log. Either may be left out, which leaves that end open.
+
+    tmp/main --from 2027-01-06T23:14:06Z --to '2027-01-06 23:20:00' sample/phrases.csv sample/night.log
+
+The report then has a line above its summary:
+
+    Window: from 2027-01-06T23:14:06.000Z to 2027-01-06T23:20:00.000Z
+
+TIME is written like the time of a log line, with nothing after it, and is UTC if it has no offset. `--from` has to be earlier than `--to`. The window includes `--from` and excludes `--to`, to the microsecond, and may have nothing in it.
+- Only the window's faults are listed. A fault with no time is in every window.
+- A fault is tied to the same record as without a window, even if that record is just before `--from`.
+- Episodes are made from the window's faults and clears alone. One that began earlier starts at its first fault in the window, and one that only clears after the window isn't cleared.
+- The summary counts the window's pointing records, faults and episodes, so it may have an anchored fault and no record. Its lines and damaged lines are the whole log's, as are the line numbers, the warnings and the exit code.
+
 ## The phrase table
 It's a CSV file with a header. Codes and severities are any one line of text, and other columns are ignored.
 
@@ -97,7 +112,8 @@ These hold for every run that prints its report. They start from the table's row
 
 - **Color codes.** A line that has no ESC is read the same with any color codes added to it, anywhere. The rules below are about a line once its codes are removed.
 - **Phrases.** Each phrase that's kept, whatever it counts as, is in its line as whole words, and no two of them overlap. Every other whole-word occurrence of a phrase overlaps a kept one that has more characters, or has as many and starts no later.
-- **No fault is lost or listed twice.** Every line is searched, apart from its time, unless it's blank or a whole pointing record. Each `fault` phrase that's kept is one fault, with that line's number and time, and a `clear` or `ignore` phrase is none. Lines that were seen to run together are searched one by one, each with its own time. Without `--episodes`, each fault gets one row, as anchored or as unanchored, and the summary's counts agree with the rows, records and damaged lines. Each table is in order of time.
+- **No fault is lost or listed twice.** Every line is searched, apart from its time, unless it's blank or a whole pointing record. Each `fault` phrase that's kept is one fault, with that line's number and time, and a `clear` or `ignore` phrase is none. Lines that were seen to run together are searched one by one, each with its own time. Without `--episodes`, each fault in the window gets one row, as anchored or as unanchored, and the summary's counts agree with the rows, the window's records and the log's damaged lines. Each table is in order of time.
+- **Windows.** A report has just the faults from the window's start up to, but not including, its end, and all those with no time. When one window ends where the next begins, each fault whose time is in their span is in exactly one of the two. A window with two open ends leaves nothing out, and is the only one that adds no line to the report. The rules on episodes and clears are about the window's faults and clears, and those on anchors and damaged lines are about the whole log.
 - **Anchors.** An anchored fault has the latest of the records that were read at or before its time, and that record is at most two seconds older. An unanchored fault has no such record.
 - **Errors.** A record's eight numbers are the ones in its line, each in its place, and a whole record on a line of its own is refused only if a difference overflows. In a fault's own row, each error is the actual value minus the commanded one, in floating point, and each cell is under its own heading. An age is rounded to the nearest millisecond.
 - **Episodes.** Every fault is in exactly one episode, of its own code. Each episode gets one row, in order of time, and their `faults` and `unanchored` add up to the summary's. An episode's faults are in order of time, each at most the gap after the one before, so one with no time is by itself. Two episodes of a code are apart only if the first was cleared, or the second has no time or starts more than the gap after the first one's last fault. `time`, `line`, `code`, `phrase`, `faults`, `unanchored`, `span` and `cleared` hold what's said above.
@@ -107,6 +123,7 @@ These hold for every run that prints its report. They start from the table's row
 Only tested:
 - reading the phrase table, and that a good table is accepted
 - reading `--episodes` and `--gap`, and the title that gives the gap
+- reading `--from` and `--to`, and what the `Window` line says
 - an episode's `severity`, `az`, `el`, `az_err` and `el_err`
 - cutting the log into lines, passing each one on, and seeing that one has run into another
 - what's removed from a line that has a stray ESC, and dropping a byte-order mark
@@ -117,10 +134,10 @@ Only tested:
 - rounding angles and rates, and laying out the cells as text
 - the exit codes 2 and 3
 
-Both reports, standard error and the exit code are compared with a slow model, on generated tables and logs.
+Both reports, standard error and the exit code are compared with a slow model, on generated tables, logs and windows.
 
 Checked on each run: the search library checks the tables that it builds, which its proofs rely on. The report checks that a phrase that was found is in the table and that an anchored fault has a time. Those are the only places where this program's own code can panic, short of running out of memory.
 
 Damage that leaves a well-formed line isn't noticed. That includes a changed digit, a record that's cut off inside its last number, and a line ending that's lost after a space or a punctuation mark, which gives the next line's faults the earlier time.
 
-The records and the phrases that are found are kept in memory. A 70 MB log of twelve hours, with 10,000 phrases, took half a second and 140 MB. A million anchored faults took 1.5 seconds and 400 MB as one episode, and 3 seconds and 1.1 GB as a million.
+The records and the phrases that are found are kept in memory, whatever the window. A 70 MB log of twelve hours, with 10,000 phrases, took half a second and 140 MB. A million anchored faults took 1.5 seconds and 400 MB as one episode, and 3 seconds and 1.1 GB as a million.
