@@ -108,30 +108,35 @@ A terminal's color codes are removed from each line before anything else is read
 | 3 | The report couldn't be written. |
 
 ## What's proved
-These hold for every run that prints its report. They start from the table's rows and the log's lines, and end at the cells of the printed tables. Times are compared as they're read: to the microsecond, and with a leap second as the second after it.
+These hold for every run that prints its report. They start from the table's rows and the text of each line of the log, and end at the values in the report's cells. Reading the files and writing those values out are only tested. Times are compared to the microsecond, and a leap second counts as the second after it.
 
 - **Color codes.** A line that has no ESC is read the same with any color codes added to it, anywhere. The rules below are about a line once its codes are removed.
-- **Phrases.** Each phrase that's kept, whatever it counts as, is in its line as whole words, and no two of them overlap. Every other whole-word occurrence of a phrase overlaps a kept one that has more characters, or has as many and starts no later.
-- **No fault is lost or listed twice.** Every line is searched, apart from its time, unless it's blank or a whole pointing record. Each `fault` phrase that's kept is one fault, with that line's number and time, and a `clear` or `ignore` phrase is none. Lines that were seen to run together are searched one by one, each with its own time. Without `--episodes`, each fault in the window gets one row, as anchored or as unanchored, and the summary's counts agree with the rows, the window's records and the log's damaged lines. Each table is in order of time.
-- **Windows.** A report has just the faults from the window's start up to, but not including, its end, and all those with no time. When one window ends where the next begins, each fault whose time is in their span is in exactly one of the two. A window with two open ends leaves nothing out, and is the only one that adds no line to the report. The rules on episodes and clears are about the window's faults and clears, and those on anchors and damaged lines are about the whole log.
-- **Anchors.** An anchored fault has the latest of the records that were read at or before its time, and that record is at most two seconds older. An unanchored fault has no such record.
-- **Errors.** A record's eight numbers are the ones in its line, each in its place, and a whole record on a line of its own is refused only if a difference overflows. In a fault's own row, each error is the actual value minus the commanded one, in floating point, and each cell is under its own heading. An age is rounded to the nearest millisecond.
-- **Episodes.** Every fault is in exactly one episode, of its own code. Each episode gets one row, in order of time, and their `faults` and `unanchored` add up to the summary's. An episode's faults are in order of time, each at most the gap after the one before, so one with no time is by itself. Two episodes of a code are apart only if the first was cleared, or the second has no time or starts more than the gap after the first one's last fault. `time`, `line`, `code`, `phrase`, `faults`, `unanchored`, `span` and `cleared` hold what's said above.
-- **Clears.** An episode is only cleared by a clear of its own code, no earlier than its last fault and no later than the start of that code's next episode. If a clear is later than the first fault of an episode of its code, then that episode has no fault later than the clear, and by then it's cleared or the next has begun.
-- **Damaged lines.** A line that isn't blank is damaged exactly if another was seen to run into it, no time was read from it, it was refused as a pointing record, or it's an event with an ESC left in it. A line is tried as a record if its text starts with the word `POINT`, has `POINT cmd` with no ASCII letter straight before it, or has the word `act` with four numbers on each side. Each damaged line is named on standard error, and the exit code is 1 exactly if there is one. A time that's read is the one that the line starts with. One with no offset isn't read as UTC if the next word is an offset such as `+0200`.
+- **Phrases.** Each phrase that's kept, whatever it counts as, is in its line as whole words, and no two of them overlap. A phrase that's there as whole words is only left out for a kept one that overlaps it and is longer, or is as long and starts first.
+- **No fault is lost or listed twice.** Every line is searched, apart from its time, unless it's blank or a whole pointing record. Each `fault` phrase that's kept is one fault, with that line's number and time. A `clear` or `ignore` phrase is never a fault. Lines that were seen to run together are searched one by one, each with its own time.
+- **Rows.** Without `--episodes`, each fault in the window gets one row, as anchored or as unanchored, and each table is in order of time. The summary's counts agree with the rows, the window's records and the log's damaged lines.
+- **Windows.** A report has just the faults from the window's start up to, but not including, its end, and all those with no time. When one window ends where the next begins, each fault whose time is in their span is in exactly one of the two. With both ends open, nothing is left out and there's no `Window` line. Episodes are made from the window's faults and clears, while anchors and damaged lines come from the whole log.
+- **Anchors.** An anchored fault is tied to the latest record that was read with a time at or before its own, and that record is at most two seconds older. An unanchored fault has no such record.
+- **Errors.** A record's eight numbers are the ones in its line, each in its place. A whole record on a line of its own, whose time was read, is refused only if a difference overflows. In a fault's own row, each error is worked out as actual minus commanded, in floating point, and goes under its own heading. An age is rounded to the nearest millisecond.
+- **Episodes.** Every fault is in exactly one episode, of its own code. An episode's faults are in order of time, each at most the gap after the one before, so a fault with no time is by itself. A code's next fault starts a new episode only if it has no time, comes more than the gap later, or follows a clear.
+- **Episodes' rows.** Each episode gets one row, in order of time, and their `faults` and `unanchored` add up to the summary's. `time`, `line`, `code`, `phrase`, `faults`, `unanchored`, `span` and `cleared` hold what the table of columns says.
+- **Clears.** An episode is only cleared by a clear of its own code, which comes no earlier than its last fault and no later than that code's next episode. No episode has faults both before and after a clear of its code. A clear that comes after an episode's start leaves it cleared, unless that code's next episode has begun by then.
+- **Times.** A time that's read is the one that the line starts with. One with no offset isn't read as UTC if the whole of the next word is another offset, such as `+0200` or `+02:00`. That doesn't cover `+02`, or an offset with punctuation after it, as in `+0200:`.
+- **Damaged lines.** Each damaged line is named on standard error, and the exit code is 1 exactly if there is one. A line that isn't blank is damaged in just these cases:
+  - Another line was seen to run into it.
+  - No time was read from it.
+  - It looks like a pointing record, but was refused as one. It looks like one if its text starts with the word `POINT`, has `POINT cmd` with no ASCII letter straight before it, or has the word `act` with four numbers on each side.
+  - It's an event with an ESC left in it.
 
 Only tested:
 - reading the phrase table, and that a good table is accepted
-- reading `--episodes` and `--gap`, and the title that gives the gap
-- reading `--from` and `--to`, and what the `Window` line says
-- an episode's `severity`, `az`, `el`, `az_err` and `el_err`
-- cutting the log into lines, passing each one on, and seeing that one has run into another
-- what's removed from a line that has a stray ESC, and dropping a byte-order mark
-- that a record with one character changed, added or dropped is still read, or else named
-- which characters count as spaces, beyond ASCII's
+- reading `--episodes`, `--gap`, `--from` and `--to`, and what the report's titles and `Window` line say of them
+- cutting the log into lines, and passing on the whole of each one as text, which includes bytes that aren't UTF-8, a byte-order mark, a stray ESC and which characters count as spaces beyond ASCII's
+- telling a line that has run into another from a time that an event quotes, which decides the time of the faults after it
 - that a good time is accepted, if it has a space for its `T` or has no offset
+- that a record with one character changed, added or dropped is still read, or else named
 - which record is chosen, and how faults, clears and episodes are ordered, when times are equal
-- rounding angles and rates, and laying out the cells as text
+- an episode's `severity`, `az`, `el`, `az_err` and `el_err`
+- writing out angles, rates and their errors, with the right sign and rounding, and laying out the tables
 - the exit codes 2 and 3
 
 Both reports, standard error and the exit code are compared with a slow model, on generated tables, logs and windows.
