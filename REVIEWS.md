@@ -1,5 +1,32 @@
 # Reviews
 
+## 2027-01-07, at ffe6cbf
+No new bug. This review looked where the one below didn't. The code is the same as it was then, and that review's three bugs are still there. The table is sample/phrases.csv unless one is given.
+
+### For the owner to decide
+The documents allow each of these, but each could hurt, worst first. All give exit code 0 and no warning.
+- **A zeroed block, as a power cut or a bad disk leaves, isn't noticed if it starts and ends inside events.** README.md says that damage that leaves a well-formed line isn't noticed, and a line with 4,096 NULs in it counts as well-formed. The lines that were zeroed are lost, and the next fault gets the time and the record from before them. This log has "0 damaged", and its critical fault is listed at 23:00:01 and tied to line 1, though its own time is gone:
+
+      2027-01-06T23:00:00Z POINT cmd 1 2 0 0 act 1.5 2.5 0 0
+      2027-01-06T23:00:01Z ACU: trac<4,096 NULs>CU: az drive fault latched
+
+  I zeroed each 4 KB block of a log in turn. That went unnoticed for 10 of 132 blocks where a tenth of the lines were events, and for 22 of 116 where half were. A log that ends in an event and then NULs isn't named as damaged either.
+- **A fault on a last line that's cut short can be listed as a lesser one.** `az drive fault lat`, with no line ending, gives the major D110 and not the critical D111.
+- **More ways to write an offset are read as UTC** than the `CET`, `PM` and `+02` that README.md names. After `2027-01-06 23:00:01` and a space, so are `UTC+2`, `GMT+0200`, `UTC +0200`, `(+02:00)`, `+2:00`, and `−05:00` with Unicode's minus sign. The fault is hours off, and missing from its own pass.
+- **A clear that's shorter than the fault phrase it overlaps counts as one more fault.** With `az drive fault` as D110's fault and `fault cleared` as its clear, the event `az drive fault cleared` adds a fault, and the episode is never cleared.
+- **A phrase is missed if the log writes one of its characters another way.** `défaut moteur` isn't found in a Latin-1 log, or where the accent is a character of its own. `can’t reach ACU`, with a word processor's apostrophe, doesn't find `can't reach ACU`.
+- **A color code that a logger has written out as text hides a fault's first word.** `#033[31maz drive fault` and `^[[31maz drive fault` give the minor D100.
+- **A phrase that ends in a number matches the start of a decimal.** `axis 1` is found in `axis 1.5 deg off`.
+
+### Tried, and found right
+- 4,000 generated tables, with shuffled columns, quotes, byte-order marks, blank lines and notes of several lines. The good ones were read back cell for cell, and the bad ones were refused with the right line. Also about 45 odd tables by hand.
+- 60,000 records with halves, tiny and huge numbers, against exact decimal rounding, and the worst errors of their 12,000 episodes.
+- 145,000 records with one byte or character changed, added or dropped. Each was read or named as damaged.
+- About 80 odd times and lines, and 15,000 garbled tables and logs. Nothing panicked.
+- Input, output and standard error that stall for 70 s, blocking or not, a named pipe, a terminal, signals, a reset connection, a file size limit, and odd file names.
+- A log that's replaced, added to or emptied while it's read. The first two report the log as it was, and the last gives exit code 2.
+- Size: a 200 MB line through a pipe, a million lines run together, 50 phrases nested in each other, 100,000 codes, and 100,000 Chinese phrases. None took over 5 s, though the last took 1.7 GB.
+
 ## 2027-01-07, at 7be4a9c
 Three bugs, worst first. The table is sample/phrases.csv unless one is given.
 
