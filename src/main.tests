@@ -798,3 +798,66 @@ test "the last --from and the last --to count" with scenarios {
       == run_command("{one_pass} passes.csv", input: night_of_passes)
   })
 }
+
+const zeroed_block = "it holds a NUL, so part of the log may be lost"
+
+// A power cut leaves these.
+test "a zeroed block is named, and a fault after it doesn't get the time before it" with scenarios {
+  zeros = "\0".repeat(each(1, 64, 4096))
+  input = """
+    2027-01-06T23:00:00Z POINT cmd 1 2 0 0 act 1.5 2.5 0 0
+    2027-01-06T23:00:01Z encoder glitch, trac{zeros}CU: az drive fault latched
+    2027-01-06T23:00:01.5Z ACU: tr{zeros}2027-01-06T23:00:02Z el drive fault\0 drive fault
+    2027-01-06T23:00:03Z stowing{zeros}
+    """
+  stdout = """
+    4 lines (3 damaged), 1 pointing record, 4 faults (2 unanchored)
+
+    Anchored faults (errors are actual minus commanded, in deg and deg/s)
+    time                      line  code  severity  phrase          record     age      az      el  az_err  el_err  az_rate_err  el_rate_err
+    2027-01-06T23:00:01.000Z     2  E200  minor     encoder glitch       1  1.000s  1.5000  2.5000  0.5000  0.5000     0.000000     0.000000
+    2027-01-06T23:00:02.000Z     3  D120  major     el drive fault       1  2.000s  1.5000  2.5000  0.5000  0.5000     0.000000     0.000000
+
+    Unanchored faults (no pointing record in the 2s before)
+    time     line  code  severity  phrase
+    unknown     2  D111  critical  az drive fault latched
+    unknown     3  D100  minor     drive fault
+
+    """
+  stderr = """
+    faultsort: log line 2: {zeroed_block}
+    faultsort: log line 3: another line has run into it, so no pointing record in it is used
+    faultsort: log line 4: {zeroed_block}
+
+    """
+  with_tool(() => {
+    expect run_command("phrases.csv", input: input)
+      == CommandResult { exit_code: 1, stdout, stderr }
+  })
+}
+
+test "after a zeroed block, a clear does nothing and a fault is in any window" with scenarios {
+  zeros = "\0".repeat(32)
+  input = """
+    2027-01-06T23:00:00Z POINT cmd 1 2 0 0 act 1.5 2.5 0 0
+    2027-01-06T23:00:01Z az drive fault
+    2027-01-06T23:00:02Z ACU: tr{zeros}U: az drive fault cleared
+    2027-01-06T23:30:00Z ACU: tr{zeros}U: az drive fault
+
+    """
+  stdout = """
+    Window: to 2027-01-06T23:10:00.000Z
+    4 lines (2 damaged), 1 pointing record, 2 faults (1 unanchored), 2 episodes
+
+    Episodes (gap 30s; errors are the worst, actual minus commanded, in deg)
+    time                      line  code  severity  phrase          faults  unanchored    span  cleared      az      el  az_err  el_err
+    2027-01-06T23:00:01.000Z     2  D110  major     az drive fault       1           0  0.000s        -  1.5000  2.5000  0.5000  0.5000
+    unknown                      4  D110  major     az drive fault       1           1       -        -       -       -       -       -
+
+    """
+  stderr = [3, 4].map(line => "faultsort: log line {line}: {zeroed_block}\n").join("")
+  with_tool(() => {
+    expect run_command("--episodes --to 2027-01-06T23:10:00Z passes.csv", input: input)
+      == CommandResult { exit_code: 1, stdout, stderr }
+  })
+}
