@@ -158,6 +158,11 @@ pub fn ControllerLog.add_line(edit self, bytes: [u8], searcher: Finder) {
       }
   }
 
+  // A NUL may stand where any number of lines were, so its line is never taken for a sound one.
+  claim if logged.has(0) {
+    @damaged.size == (old @damaged).size + 1 and identical(@records, old @records)
+  }
+
   @line_count += 1
   line = @line_count
   whole = line_text(bytes, is_first: line == 1)

@@ -227,3 +227,34 @@ test "a record with any one character changed, added or dropped is read, or else
     expect unnoticed is none
   }
 }
+
+test "whichever block is zeroed, it's named, and a fault has its own time or none" {
+  lines: List<Text> = [
+    "2027-01-06T23:00:00Z ACU: drive fault, drive fault",
+    "2027-01-06T23:00:01Z POINT {states}",
+    "2027-01-07 01:00:02.5+02:00 drive fault",
+    "2027-01-06 23:00:03 ACU: drive fault.",
+  ]
+  whole = lines.join("\n").into_bytes()
+  places = whole.find_all_bytes("drive fault")
+  intact = read(whole).mentions
+  for start in 0..whole.size {
+    for end in start + 1..=whole.size {
+      var bytes = copy whole, expected = List<Moment?>()
+      bytes[start..end].fill(0)
+      for fault, place in places {
+        if start < place + "drive fault".size and place < end { continue }
+
+        // Its time is gone if the block starts before it, and reaches into its line.
+        line_start = whole[..place].find_last('\n').map(ending => ending + 1) else 0
+        expected.push(if start < place and line_start < end { none } else { intact[fault].time })
+      }
+
+      log = read(bytes)
+      line = 1 + whole[..start].count(byte => byte == '\n')
+      expect (start, end, timed_faults(log)) == (start, end, expected)
+      expect (start, end, log.damaged.map(damaged => damaged.line)) == (start, end, [line])
+      expect log.records.all(record => record.line != line)
+    }
+  }
+}

@@ -51,7 +51,7 @@ table Escape | text: Str {
 }
 
 // A piece of an event is a word, or the phrase in some row of the table.
-type Piece = word(Word) | row(u8) | gap(Gap) | not_utf8 | escape(Escape)
+type Piece = word(Word) | row(u8) | gap(Gap) | not_utf8 | escape(Escape) | nul
 
 table Zone | minutes: Int | suffix: Str {
   utc      | 0            | "Z"
@@ -161,6 +161,7 @@ fn event_bytes(pieces: [Piece], phrases: [Text]) -> List<u8> {
       :gap(gap) => bytes.extend(gap.text)
       :not_utf8 => bytes.push(0xff)
       :escape(escape) => bytes.extend(escape.text)
+      :nul => bytes.push(0)
     }
   }
 
@@ -200,6 +201,7 @@ fn Line.complaint(self) -> Text? {
     :untimed(_, _) | :untimed_record(_) => "no time can be read at the start of the line"
     :event(_, pieces) if pieces.any(piece => piece is :escape(_)) =>
       "it has an ESC that doesn't start a color code, and may hide a fault"
+    :event(_, pieces) if pieces.has(:nul) => "it holds a NUL, so part of the log may be lost"
     :event(_, _) | :pointing(_, _) | :blank(_) => none
   }
 }
@@ -272,23 +274,21 @@ fn Found.place(self) -> Text { "{@stamp?.reported() else "unknown"} {@line} {@la
 // Returns them in order of time, then of line, then of place in the line.
 fn model_found(lines: [Line], phrases: [Text], labels: [Label]) -> List<Found> {
   var found = List<Found>()
-  times = List.filled_by(lines.size, at => (lines[at].stamp()?.micros() else Int.max_value(), at))
-  for (_, at) in times.sorted() {
-    line = lines[at]
+  for at, line in lines {
     if line is :pointing(_, _) { continue }
-    anchor = if line.stamp() is some(stamp) { model_anchor(lines, stamp) } else { none }
-    for row in model_phrases(line.text(phrases), phrases) {
-      found.push(Found {
-        line: at + 1,
-        stamp: line.stamp(),
-        phrase: phrases[row],
-        label: labels[row],
-        anchor,
-      })
+    var stamp = line.stamp()
+    text = line.text(phrases)
+    for part in text.split(0) {
+      anchor = if stamp is some(known) { model_anchor(lines, known) } else { none }
+      for row in model_phrases(part, phrases) {
+        found.push(Found { line: at + 1, stamp, phrase: phrases[row], label: labels[row], anchor })
+      }
+
+      stamp = none
     }
   }
 
-  found
+  found.sorted_by(one => one.stamp?.micros() else Int.max_value())
 }
 
 // Returns the rows of the anchored faults, and those of the unanchored ones.
