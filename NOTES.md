@@ -16,6 +16,7 @@ None.
 10. Every fault of the ordinary report is in exactly one episode, of its own code, so the episodes' counts add up to the summary's.
 11. When one window ends where the next begins, each fault whose time is in their span is in exactly one of the two reports.
 12. Without `--from` and `--to`, the window is the whole log, and the report has no `Window` line.
+13. A line that holds a NUL is always named as damaged, and no fault takes its time from the other side of a NUL.
 
 ## Other rules
 - Of two overlapping phrases with the same number of characters, the one that starts first is reported.
@@ -45,7 +46,7 @@ None.
 - A line ends at LF or CR LF. A CR by itself is read as a space, unless a time follows it, which makes two lines that ran together.
 - A time that runs into a line is known by its shape, from the year to the seconds, even if there's no such date. Lines that ran together count as one, and share its number.
 - Color codes are removed in one pass, so a code that only appears when another is removed stays, and damages its line.
-- A damaged line is named once, for the first of these that it has: another line in it, no time, a malformed record, a stray ESC.
+- A damaged line is named once, for the first of these that it has: another line in it, no time, a malformed record, a stray ESC, a NUL.
 - Blank lines are skipped, but counted. A line that has only color codes is blank, even if it's the last and has no line ending.
 - Bytes in the log that aren't UTF-8 don't stop a line from being searched.
 - Angles are printed to 4 decimal places, rates to 6 and ages to 3. A half rounds away from zero, so -283.03125 gives -283.0313, and a number that rounds to zero has no sign.

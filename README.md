@@ -98,6 +98,8 @@ A line with no time, or with a malformed pointing record, is *damaged*. It's nam
 
 A line is also damaged if another has run into it, as when a line ending is lost. It shows by a time that has no space or punctuation mark before it, since an event may quote a time after one of those. The faults in each part get that part's own time, and no pointing record in the line is used.
 
+A line that holds a NUL is damaged, since a power cut leaves NULs in place of what was written. It's cut at its NULs, and each part is searched. Phrases before the first NUL keep their time. A phrase after a NUL has no time, unless a new line has run in between them, as when a time comes straight after the NULs. It then has that line's time.
+
 A terminal's color codes are removed from each line before anything else is read. A code is ESC, `[`, any run of digits, `;` and `:`, and then `m` or `K`. A line that has an ESC left in it is damaged. It's still searched, and its faults keep its time.
 
 | Exit code | Meaning |
@@ -112,7 +114,8 @@ These hold for every run that prints its report. They start from the table's row
 
 - **Color codes.** A line that has no ESC is read the same with any color codes added to it, anywhere. The rules below are about a line once its codes are removed.
 - **Phrases.** Each phrase that's kept, whatever it counts as, is in its line as whole words, and no two of them overlap. A phrase that's there as whole words is only left out for a kept one that overlaps it and is longer, or is as long and starts first.
-- **No fault is lost or listed twice.** Every line is searched, apart from its time, unless it's blank or a whole pointing record. Each `fault` phrase that's kept is one fault, with that line's number and time. A `clear` or `ignore` phrase is never a fault. Lines that were seen to run together are searched one by one, each with its own time.
+- **No fault is lost or listed twice.** Every line is searched, apart from its time, unless it's blank or a whole pointing record. Each `fault` phrase that's kept is one fault, with that line's number and, up to its first NUL, its time. A `clear` or `ignore` phrase is never a fault. Lines that were seen to run together are searched one by one, each with its own time.
+- **NULs.** A line that holds a NUL is always named as damaged, and is never used as a pointing record. Each part between NULs is searched. A phrase after a NUL has no time, unless a new line was seen to run in between them.
 - **Rows.** Without `--episodes`, each fault in the window gets one row, as anchored or as unanchored, and each table is in order of time. The summary's counts agree with the rows, the window's records and the log's damaged lines.
 - **Windows.** A report has just the faults from the window's start up to, but not including, its end, and all those with no time. When one window ends where the next begins, each fault whose time is in their span is in exactly one of the two. With both ends open, nothing is left out and there's no `Window` line. Episodes are made from the window's faults and clears, while anchors and damaged lines come from the whole log.
 - **Anchors.** An anchored fault is tied to the latest record that was read with a time at or before its own, and that record is at most two seconds older. An unanchored fault has no such record.
@@ -126,11 +129,12 @@ These hold for every run that prints its report. They start from the table's row
   - No time was read from it.
   - It looks like a pointing record, but was refused as one. It looks like one if its text starts with the word `POINT`, has `POINT cmd` with no ASCII letter straight before it, or has the word `act` with four numbers on each side.
   - It's an event with an ESC left in it.
+  - It holds a NUL.
 
 Only tested:
 - reading the phrase table, and that a good table is accepted
 - reading `--episodes`, `--gap`, `--from` and `--to`, and what the report's titles and `Window` line say of them
-- cutting the log into lines, and passing on the whole of each one as text, which includes bytes that aren't UTF-8, a byte-order mark, a stray ESC and which characters count as spaces beyond ASCII's
+- cutting the log into lines, and passing on the whole of each one as text, which includes bytes that aren't UTF-8, a byte-order mark, a stray ESC, a NUL and which characters count as spaces beyond ASCII's
 - telling a line that has run into another from a time that an event quotes, which decides the time of the faults after it
 - that a good time is accepted, if it has a space for its `T` or has no offset
 - that a record with one character changed, added or dropped is still read, or else named

@@ -13,7 +13,11 @@ pub table Damage | message: Str {
   bad_record     | "not used as a pointing record: expected TIME POINT cmd, 4 numbers, act, 4 numbers"
   run_on         | "another line has run into it, so no pointing record in it is used"
   stray_esc      | "it has an ESC that doesn't start a color code, and may hide a fault"
+  nul            | "it holds a NUL, so part of the log may be lost"
 }
+
+// A power cut leaves a run of these in place of what was written.
+const nul: Ascii = 0
 
 pub data DamagedLine { line: Int, damage: Damage }
 
@@ -107,7 +111,7 @@ pub fn ControllerLog.add_line(edit self, bytes: [u8], searcher: Finder) {
   spec rest = split_time(logged).1
   spec is_record_line =
     not is_blank and not is_run_on and read_time is not none and pointing.is_meant_as_record(rest)
-  spec read_record = if is_record_line and read_time is some(moment) {
+  spec read_record = if is_record_line and not logged.has(0) and read_time is some(moment) {
     pointing.parse_record((old @line_count) + 1, moment, rest)
   } else {
     none
@@ -133,7 +137,7 @@ pub fn ControllerLog.add_line(edit self, bytes: [u8], searcher: Finder) {
     }
 
   // A line is noted as damaged, once, exactly if another ran into it, its time or its record can't
-  // be read, or an ESC is left in it.
+  // be read, or it holds an ESC or a NUL.
   claim @damaged
     == if is_run_on {
       old @damaged + [DamagedLine { line: @line_count, damage: :run_on }]
@@ -143,6 +147,8 @@ pub fn ControllerLog.add_line(edit self, bytes: [u8], searcher: Finder) {
       old @damaged + [DamagedLine { line: @line_count, damage: :bad_record }]
     } else if not is_blank and not is_record_line and logged.has(color.esc) {
       old @damaged + [DamagedLine { line: @line_count, damage: :stray_esc }]
+    } else if logged.has(0) {
+      old @damaged + [DamagedLine { line: @line_count, damage: :nul }]
     } else {
       old @damaged
     }
@@ -179,7 +185,7 @@ pub fn ControllerLog.add_line(edit self, bytes: [u8], searcher: Finder) {
   match stamp {
     none => @damaged.push(DamagedLine { line, damage: :no_time })
     some(moment) => if pointing.is_record(text) {
-      if pointing.parse_record(line, moment, text) is some(record) {
+      if not whole.has(nul) and pointing.parse_record(line, moment, text) is some(record) {
         @records.push(record)
         return
       }
@@ -187,6 +193,8 @@ pub fn ControllerLog.add_line(edit self, bytes: [u8], searcher: Finder) {
       @damaged.push(DamagedLine { line, damage: :bad_record })
     } else if whole.has(color.esc) {
       @damaged.push(DamagedLine { line, damage: :stray_esc })
+    } else if whole.has(nul) {
+      @damaged.push(DamagedLine { line, damage: :nul })
     }
   }
 
@@ -213,10 +221,34 @@ pub proof fn colors_change_nothing(colored: [u8], plain: [u8], is_first: Bool) {
 }
 
 fn mentions_in(text: Str, line: Int, searcher: Finder) -> List<Mention> {
-  claim result == searcher.find(split_time(text).1)
-    .map(hit => Mention { line, time: split_time(text).0, phrase: hit.phrase })
+  // Each part between NULs is searched, and only the first has a time, which is read from it alone.
+  spec parts = text.split(0).list()
+  claim result
+    == search(split_time(parts[0]).1, line, split_time(parts[0]).0, searcher)
+      + parts[1..].flat_map(part => search(part, line, none, searcher))
 
-  (stamp, event) = split_time(text)
+  (first, rest) = text.cut(nul)
+  (stamp, event) = split_time(first)
+  var mentions = search(event, line, stamp, searcher)
+  after_nul = rest else return mentions
+  prove parts == [first.bytes] + after_nul.parts(0)
+  prove parts[1..] == after_nul.parts(0)
+  for part in after_nul.split(nul) {
+    invariant mentions + _rest.remaining().flat_map(left => search(left, line, none, searcher))
+      == search(event, line, stamp, searcher)
+        + parts[1..].flat_map(left => search(left, line, none, searcher))
+
+    // A zeroed block makes an empty part for each of its bytes.
+    if not part.is_empty() { mentions += search(part, line, none, searcher) }
+  }
+
+  mentions
+}
+
+fn search(event: Str, line: Int, stamp: Moment?, searcher: Finder) -> List<Mention> {
+  claim result == searcher.find(event).map(hit => Mention { line, time: stamp, phrase: hit.phrase })
+  claim if event.is_empty() { result.is_empty() }
+
   searcher.find(event).map(hit => Mention { line, time: stamp, phrase: hit.phrase })
 }
 

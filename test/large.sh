@@ -57,6 +57,13 @@ awk 'BEGIN {
 [ "$(grep -c ' B7 ' out)" = 300000 ]
 [ "$(head -n 1 out)" = '1 line (0 damaged), 0 pointing records, 300,000 faults (300,000 unanchored)' ]
 
+# After a hundred million NULs, the same line's faults are all found, and have no time.
+code=0
+{ printf '2027-01-06T00:00:00Z ACU: '; head -c 100000000 /dev/zero; tail -c +21 line.log; } |
+  "$PROGRAM" phrases.csv > out || code=$?
+[ "$code" = 1 ]
+[ "$(grep -c '^unknown .* B7 ' out)" = 300000 ]
+
 # A million anchored faults, a second apart and newest first, with 10,000 severities in one code.
 # The dish is furthest off at the 500,000th second, and the fault clears a minute after the last.
 awk 'BEGIN {
