@@ -861,3 +861,39 @@ test "after a zeroed block, a clear does nothing and a fault is in any window" w
       == CommandResult { exit_code: 1, stdout, stderr }
   })
 }
+
+test "an offset after a space isn't read as UTC when punctuation follows it" with scenarios {
+  input = """
+    2027-01-06T23:00:00Z POINT cmd 1 2 0 0 act 1.5 2.5 0 0
+    2027-01-06 23:00:01 +0200: az drive fault
+    2027-01-06 23:00:01 -05:00, el drive fault
+    2027-01-06T23:00:01 +0200|drive fault
+    2027-01-06 23:00:01 +0000: encoder glitch
+    2027-01-06 23:00:01 +1200rpm, drive fault
+    2027-01-06T23:00:02Z +0200: az drive fault latched
+
+    """
+  stdout = """
+    7 lines (3 damaged), 1 pointing record, 6 faults (3 unanchored)
+
+    Anchored faults (errors are actual minus commanded, in deg and deg/s)
+    time                      line  code  severity  phrase                  record     age      az      el  az_err  el_err  az_rate_err  el_rate_err
+    2027-01-06T23:00:01.000Z     5  E200  minor     encoder glitch               1  1.000s  1.5000  2.5000  0.5000  0.5000     0.000000     0.000000
+    2027-01-06T23:00:01.000Z     6  D100  minor     drive fault                  1  1.000s  1.5000  2.5000  0.5000  0.5000     0.000000     0.000000
+    2027-01-06T23:00:02.000Z     7  D111  critical  az drive fault latched       1  2.000s  1.5000  2.5000  0.5000  0.5000     0.000000     0.000000
+
+    Unanchored faults (no pointing record in the 2s before)
+    time     line  code  severity  phrase
+    unknown     2  D110  major     az drive fault
+    unknown     3  D120  major     el drive fault
+    unknown     4  D100  minor     drive fault
+
+    """
+  stderr = [2, 3, 4]
+    .map(line => "faultsort: log line {line}: no time can be read at the start of the line\n")
+    .join("")
+  with_tool(() => {
+    expect run_command("phrases.csv", input: input)
+      == CommandResult { exit_code: 1, stdout, stderr }
+  })
+}
