@@ -260,6 +260,28 @@ spec fn spells_time(stamp: [u8], moment: Moment) -> Bool {
   )
 }
 
+// The word starts with +hhmm or +hh:mm, of either sign, which isn't zero and has no ASCII letter or
+// digit after it.
+spec fn has_offset(word: [u8]) -> Bool {
+  minutes_at = if word.get(3) == ':' { 4 } else { 3 }
+  word.size >= minutes_at + 2
+    and word[0] is '+' | '-'
+    and two_digits(word, 1) is some(hours)
+    and two_digits(word, minutes_at) is some(minutes)
+    and hours < 24
+    and minutes < 60
+    and hours + minutes > 0
+    and word.get(minutes_at + 2) is not some('a'..='z' | 'A'..='Z' | '0'..='9')
+}
+
+spec fn two_digits(word: [u8], at: Int) -> Int? {
+  if word.get(at) is some('0'..='9') and word.get(at + 1) is some('0'..='9') {
+    10 * (Int(word[at]) - 48) + Int(word[at + 1]) - 48
+  } else {
+    none
+  }
+}
+
 // Reads a time that's written like a line's, with nothing before or after it.
 pub fn parse_time(text: Str) -> Moment? {
   claim if result is some(moment) { spells_time(spacing.plain(text), moment) }
@@ -287,6 +309,11 @@ fn split_time(line: Str) -> (Moment?, Str) {
         and time.parsed_timestamp(stamp + word) is some((seconds, nanos, _)) {
       moment.micros() == seconds * 1_000_000 + nanos / 1000
     }
+  }
+
+  // Whatever comes after an offset in that word, a local time doesn't pass for UTC.
+  claim if result.0 is not none and result.1.words().first() is some(word) and has_offset(word) {
+    time.is_valid_timestamp(line.trim_start().bytes[..line.trim_start().size - result.1.size])
   }
 
   // A first word that's a time is always read as one.

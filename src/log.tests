@@ -77,6 +77,34 @@ test "an offset after a space makes the line damaged, and isn't taken for UTC" {
   expect micros("2017-01-01 00:00:00{each(" ", " \t")}{each("+0200", "-03:30")}") is none
 }
 
+test "an offset after a space counts, unless an ASCII letter or digit follows it" {
+  offset = each("+0200", "-05:00", "+0001", "-23:59")
+  after = each("", "30", " 30")
+  for code in 1..0x250 {
+    c = Char.of(u32(code)) else panic("it's a character")
+    if c == '\n' { continue }
+    expected = if c is 'a'..='z' | 'A'..='Z' | '0'..='9' { new_year } else { none }
+    expect (c, micros("2017-01-01 00:00:00 {offset}{c}{after}")) == (c, expected)
+  }
+}
+
+test "every offset but zero counts, and no other four digits do" {
+  (sign, colon, after) = (each("+", "-"), each("", ":"), each("", ":", "–x"))
+  for hours in 0..=25 {
+    for minutes in 0..=61 {
+      word = "{sign}{hours.zero_pad(2)}{colon}{minutes.zero_pad(2)}{after}"
+      counts = hours < 24 and minutes < 60 and hours + minutes > 0
+      expect (word, micros("2017-01-01 00:00:00 {word}") is none) == (word, counts)
+      expect (word, micros("2017-01-01 00:00:00Z {word}")) == (word, new_year)
+    }
+  }
+}
+
+test "an offset counts even if it would make a time that can't be" {
+  start = each("2016-12-31 23:59:60 +02", "0000-01-01 00:00:00 +02", "9999-12-31 23:00:00 -05")
+  expect micros("{start}00{each("", ":")}") is none
+}
+
 test "a signed number may start an event where it leaves no doubt about the time" {
   start = each("00:00:00 +12 V", "00:00:00 -5000", "00:00:00 +0000", "00:00:00Z +0200")
   expect micros("2017-01-01 {start}") == new_year

@@ -87,6 +87,7 @@ table BadTime | text: Str {
   missing     | ""
   torn        | "00:01Z "
   unreal      | "2027-02-30T00:00:00Z "
+  local       | "2027-01-07 01:59:58 +0200:"
 }
 
 table Blank | text: Str {
