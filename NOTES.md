@@ -17,6 +17,7 @@ None.
 11. When one window ends where the next begins, each fault whose time is in their span is in exactly one of the two reports.
 12. Without `--from` and `--to`, the window is the whole log, and the report has no `Window` line.
 13. A line that holds a NUL is always named as damaged, and no fault takes its time from the other side of a NUL.
+14. Punctuation after an offset never makes a local time pass for UTC.
 
 ## Other rules
 - Of two overlapping phrases with the same number of characters, the one that starts first is reported.
@@ -38,7 +39,7 @@ None.
 - A window's times are read like the log's before they're compared, so two that differ only past the microsecond are refused as equal.
 - If `--from` or `--to` is given twice, only the last one is read.
 - In the table and the log, each of Unicode's spaces, such as the no-break space, is read as an ordinary one.
-- A time has to be followed by a space, a tab or the end of the line. One with no offset may be followed by `+0000`, which leaves no doubt about it.
+- A time has to be followed by a space, a tab or the end of the line. One with no offset may be followed by `+0000`, which leaves no doubt about it, or by a number such as `-5000`, which can't be an offset.
 - Times are read to the microsecond, and finer digits are dropped. A leap second is read as the second after it. It can only be at 23:59:60 UTC on June 30 or December 31, and any other second 60 makes the line damaged. So a fault at 23:59:60.5 can be tied to a record from 00:00:00.4, and an age across a leap second is a second short.
 - A line is taken for a pointing record if its first word after the time is `POINT`, if it contains `POINT cmd` with no ASCII letter straight before it, or if it has the word `act` with four numbers straight before it and four straight after, however those are spaced. If it's malformed it anchors nothing, so a fault may be tied to an earlier record that's still recent enough.
 - A record's numbers and their differences have to be finite, and have no other limits.

@@ -92,7 +92,7 @@ Each line starts with a time, and is a pointing record or a free-text event. Lin
     2027-01-06T23:14:05.000Z POINT cmd 181.25 45.1 0.015 -0.002 act 181.238 45.101 0.0031 -0.0021
     2027-01-06T23:14:05.400Z ACU: AZ drive fault latched, brakes set
 
-A time is RFC 3339. It may have a space for its `T`, its offset may also be written as `+0200` or `+02`, and it's UTC if it has no offset. An offset can't follow a space: `23:00:00 +0200` isn't read as a time, so its line is damaged. `CET`, `PM` and a short `+02` after a space are event text, so that time is read as UTC. `cmd` (commanded) and `act` (actual) are each followed by azimuth and elevation in degrees, and then their rates in degrees a second.
+A time is RFC 3339. It may have a space for its `T`, its offset may also be written as `+0200` or `+02`, and it's UTC if it has no offset. An offset can't follow a space: `23:00:00 +0200` isn't read as a time, so its line is damaged. That goes for any offset but zero that's written as `+0200` or `-05:00`, whatever follows it, except an ASCII letter or digit. Any other way to write a zone after a space, such as `CET`, `UTC+2` or a short `+02`, is event text, and so is `PM`, so that time is read as UTC. `cmd` (commanded) and `act` (actual) are each followed by azimuth and elevation in degrees, and then their rates in degrees a second.
 
 A line with no time, or with a malformed pointing record, is *damaged*. It's named on standard error, and still searched for faults. A fault with no time is unanchored.
 
@@ -123,7 +123,7 @@ These hold for every run that prints its report. They start from the table's row
 - **Episodes.** Every fault is in exactly one episode, of its own code. An episode's faults are in order of time, each at most the gap after the one before, so a fault with no time is by itself. A code's next fault starts a new episode only if it has no time, comes more than the gap later, or follows a clear.
 - **Episodes' rows.** Each episode gets one row, in order of time, and their `faults` and `unanchored` add up to the summary's. `time`, `line`, `code`, `phrase`, `faults`, `unanchored`, `span` and `cleared` hold what the table of columns says.
 - **Clears.** An episode is only cleared by a clear of its own code, which comes no earlier than its last fault and no later than that code's next episode. No episode has faults both before and after a clear of its code. A clear that comes after an episode's start leaves it cleared, unless that code's next episode has begun by then.
-- **Times.** A time that's read is the one that the line starts with. One with no offset isn't read as UTC if the whole of the next word is another offset, such as `+0200` or `+02:00`. That doesn't cover `+02`, or an offset with punctuation after it, as in `+0200:`.
+- **Times.** A time that's read is the one that the line starts with. One with no offset isn't read at all if the next word starts with an offset such as `+0200` or `-05:00`, which isn't zero and has no ASCII letter or digit straight after it.
 - **Damaged lines.** Each damaged line is named on standard error, and the exit code is 1 exactly if there is one. A line that isn't blank is damaged in just these cases:
   - Another line was seen to run into it.
   - No time was read from it.

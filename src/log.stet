@@ -337,10 +337,22 @@ fn split_time(line: Str) -> (Moment?, Str) {
 fn time_without_offset(stamp: Str, rest: Str) -> Moment? {
   utc = try time.parse("{stamp}Z")
   if rest.words().first() is some(word) and word.size > "+hh".size {
+    if starts_with_offset(word) { return none }
     if time.parse("{stamp}{word}") is some(local) and local != utc { return none }
   }
 
   utc
+}
+
+// A zero offset does no harm, and "+1200rpm" isn't one.
+fn starts_with_offset(word: [u8]) -> Bool {
+  claim result == has_offset(word)
+
+  if word.first() is not some('+' | '-') { return false }
+  size = if word.get(3) == ':' { "+hh:mm".size } else { "+hhmm".size }
+  offset = word.slice(0, size) else return false
+  if word.get(size) is some(next) and (next.is_letter() or next.is_digit()) { return false }
+  time.parse(concat(["1970-01-01T00:00:00", offset])) is some(moment) and moment != Moment.epoch()
 }
 
 const spaces = ascii_set_where(c => c.is_space())
