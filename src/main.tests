@@ -897,3 +897,37 @@ test "an offset after a space isn't read as UTC when punctuation follows it" wit
       == CommandResult { exit_code: 1, stdout, stderr }
   })
 }
+
+test "an unseen character in the table or the log hides no fault and no record" with scenarios {
+  table_text = """
+    code,severity,phrase
+    D100,minor,drive fault
+    D111,critical,az drive fault latched
+    E200,minor,en\u{ad}coder glitch\u{200b}
+
+    """
+  input = """
+    \u{feff}2027-01-06T23:00:00Z POINT cmd 1 2 0 0 act 1.5 2.5 0 0
+    2027-01-06T23:00:01Z az\u{200b} drive fault lat\u{2060}ched
+    \u{200b}
+    \u{feff}2027-01-06T23:10:00Z POINT cmd 90 45 0 0 act 90.25 45 0 0
+    \u{200e}2027-01-06\u{200f} 23:10:01 encoder glitch
+
+    """
+  stdout = """
+    5 lines (0 damaged), 2 pointing records, 2 faults (0 unanchored)
+
+    Anchored faults (errors are actual minus commanded, in deg and deg/s)
+    time                      line  code  severity  phrase                  record     age       az       el  az_err  el_err  az_rate_err  el_rate_err
+    2027-01-06T23:00:01.000Z     2  D111  critical  az drive fault latched       1  1.000s   1.5000   2.5000  0.5000  0.5000     0.000000     0.000000
+    2027-01-06T23:10:01.000Z     5  E200  minor     encoder glitch               4  1.000s  90.2500  45.0000  0.2500  0.0000     0.000000     0.000000
+
+    Unanchored faults (no pointing record in the 2s before)
+    none
+
+    """
+  with_tool(() => {
+    write_file("pasted.csv", table_text)
+    expect run_command("pasted.csv", input: input) == CommandResult { stdout }
+  })
+}
