@@ -931,3 +931,15 @@ test "an unseen character in the table or the log hides no fault and no record" 
     expect run_command("pasted.csv", input: input) == CommandResult { stdout }
   })
 }
+
+test "an unseen character may be at any byte of a line, even in another" with scenarios {
+  log = "\u{feff}2027-01-06T23:14:05Z az\u{a0}dr\u{ad}ive fault\r\n\r\n".bytes
+  unseen = each("\u{ad}", "\u{200b}", "\u{200e}", "\u{200f}", "\u{2060}", "\u{feff}")
+  with_tool(() => {
+    expected = run_command("phrases.csv", input: log)
+    expect expected.exit_code == 0 and expected.stdout.contains("D110")
+    for at in 0..log.size {
+      expect run_command("phrases.csv", input: concat([log[..at], unseen, log[at..]])) == expected
+    }
+  })
+}

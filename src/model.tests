@@ -591,11 +591,8 @@ table Start | text: Str {
   twice     | "\u{feff}\u{feff}"
 }
 
-test "color codes anywhere in a log's lines change nothing that's printed" (
-  start: Start,
-  lines: List<(Line, Bool)>,
-  colors: List<Color>,
-) with scenarios {
+// Each line comes with whether it ends in CR LF.
+fn log_without_esc(start: Start, lines: [(Line, Bool)]) -> List<u8> {
   var log = concat([start.text])
   for (line, has_cr) in lines {
     logged = line.logged(tangled_phrases)
@@ -604,9 +601,48 @@ test "color codes anywhere in a log's lines change nothing that's printed" (
     }
   }
 
+  log
+}
+
+test "color codes anywhere in a log's lines change nothing that's printed" (
+  start: Start,
+  lines: List<(Line, Bool)>,
+  colors: List<Color>,
+) with scenarios {
+  log = log_without_esc(start, lines)
   scenarios.run(program.main, autostart: false, () => {
     write_file("phrases.csv", table_of(tangled_phrases, fault_labels(tangled_phrases.size)))
     expect run_command("phrases.csv", input: colored(log, colors))
       == run_command("phrases.csv", input: log)
+  })
+}
+
+table Unseen       | text: Str {
+  soft_hyphen      | "\u{ad}"
+  zero_width_space | "\u{200b}"
+  left_to_right    | "\u{200e}"
+  right_to_left    | "\u{200f}"
+  word_joiner      | "\u{2060}"
+  order_mark       | "\u{feff}"
+}
+
+test "unseen characters anywhere in a log's lines change nothing that's printed" (
+  start: Start,
+  lines: List<(Line, Bool)>,
+  added: List<(u16, Unseen)>,
+) with scenarios {
+  log = log_without_esc(start, lines)
+
+  // One may land between any two bytes, even those of another.
+  var marked = copy log
+  for (place, unseen) in added {
+    if marked.is_empty() { break }
+    at = Int(place) % marked.size
+    marked = concat([marked[..at], unseen.text, marked[at..]])
+  }
+
+  scenarios.run(program.main, autostart: false, () => {
+    write_file("phrases.csv", table_of(tangled_phrases, fault_labels(tangled_phrases.size)))
+    expect run_command("phrases.csv", input: marked) == run_command("phrases.csv", input: log)
   })
 }

@@ -131,3 +131,14 @@ test "a phrase can't count as two things" {
     "{full_header}D1,minor,stall,\nD1,,Stall,{each("clear", "ignore")}"
   ) fails :repeated_phrase(3, 2)
 }
+
+test "an unseen character anywhere in a table changes nothing" {
+  text = "code,severity,phrase,counts_as\r\nD1,minor,\"drive fault\",\n\nD1,,all clear,clear\n"
+  unseen = each("\u{ad}", "\u{200b}", "\u{200e}", "\u{200f}", "\u{2060}", "\u{feff}")
+  for at in 0..=text.size {
+    expect read_table("{text[..at]}{unseen}{text[at..]}") == read_table(text)
+  }
+
+  expect read_table("{header}D1,minor,{unseen}") fails :blank_cell(2, "phrase")
+  expect read_table("{header}D1,minor,stall\nD2,major,st{unseen}all") fails :repeated_phrase(3, 2)
+}
