@@ -18,6 +18,7 @@ None.
 12. Without `--from` and `--to`, the window is the whole log, and the report has no `Window` line.
 13. A line that holds a NUL is always named as damaged, and no fault takes its time from the other side of a NUL.
 14. Punctuation after an offset never makes a local time pass for UTC.
+15. Adding README.md's six unseen characters anywhere in the lines of a log that has no ESC never changes the report, the warnings or the exit code.
 
 ## Other rules
 - Of two overlapping phrases with the same number of characters, the one that starts first is reported.
@@ -35,7 +36,7 @@ None.
 - The gap is compared to the microsecond, so a fault that's 30.000001s after the one before starts a new episode.
 - An episode's errors are compared by their floating-point values, so two that are equal on paper may not tie: 1.1 - 1 is larger than 0.9 - 1.
 - Whole turns don't count toward an azimuth error's size, so 720.1 is smaller than 0.2. An elevation error's size is its plain absolute value.
-- A window's TIME has nothing before or after it, not even a space or a color code, so `2027-01-06 23:10:00 +0000` is refused. Any of Unicode's spaces may stand for its `T`, as in the log.
+- A window's TIME has nothing before or after it, not even a space, a color code or an unseen character, so `2027-01-06 23:10:00 +0000` is refused. Any of Unicode's spaces may stand for its `T`, as in the log.
 - A window's times are read like the log's before they're compared, so two that differ only past the microsecond are refused as equal.
 - If `--from` or `--to` is given twice, only the last one is read.
 - In the table and the log, each of Unicode's spaces, such as the no-break space, is read as an ordinary one.
@@ -48,7 +49,8 @@ None.
 - A time that runs into a line is known by its shape, from the year to the seconds, even if there's no such date. Lines that ran together count as one, and share its number.
 - Color codes are removed in one pass, so a code that only appears when another is removed stays, and damages its line.
 - A damaged line is named once, for the first of these that it has: another line in it, no time, a malformed record, a stray ESC, a NUL.
-- Blank lines are skipped, but counted. A line that has only color codes is blank, even if it's the last and has no line ending.
+- Blank lines are skipped, but counted. A line that has only color codes and unseen characters is blank, even if it's the last and has no line ending.
+- An unseen character in the log is dropped even from between the bytes of another character, and that one is dropped too if it's unseen. One inside a color code leaves a stray ESC.
 - Bytes in the log that aren't UTF-8 don't stop a line from being searched.
 - Angles are printed to 4 decimal places, rates to 6 and ages to 3. A half rounds away from zero, so -283.03125 gives -283.0313, and a number that rounds to zero has no sign.
 - Angles and rates are rounded from their floating-point values, so a half that a float can't hold goes to the side that it was stored on: 0.00015 gives 0.0001.

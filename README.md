@@ -102,6 +102,8 @@ A line that holds a NUL is damaged, since a power cut leaves NULs in place of wh
 
 A terminal's color codes are removed from each line before anything else is read. A code is ESC, `[`, any run of digits, `;` and `:`, and then `m` or `K`. A line that has an ESC left in it is damaged. It's still searched, and its faults keep its time.
 
+Six unseen characters are then dropped, with nothing in their place: the soft hyphen (U+00AD), the zero-width space (U+200B), the marks of direction (U+200E and U+200F), the word joiner (U+2060) and the byte-order mark (U+FEFF). They're also dropped from the table, before it's read.
+
 | Exit code | Meaning |
 |-|-|
 | 0 | The report was printed, with or without faults. |
@@ -112,7 +114,8 @@ A terminal's color codes are removed from each line before anything else is read
 ## What's proved
 These hold for every run that prints its report. They start from the table's rows and the text of each line of the log, and end at the values in the report's cells. Reading the files and writing those values out are only tested. Times are compared to the microsecond, and a leap second counts as the second after it.
 
-- **Color codes.** A line that has no ESC is read the same with any color codes added to it, anywhere. The rules below are about a line once its codes are removed.
+- **Color codes.** A line that has no ESC is read the same with any color codes added to it, anywhere.
+- **Unseen characters.** A line that has no ESC is read the same with any of the six added to it, anywhere. The rules below are about a line once those and its color codes are removed.
 - **Phrases.** Each phrase that's kept, whatever it counts as, is in its line as whole words, and no two of them overlap. A phrase that's there as whole words is only left out for a kept one that overlaps it and is longer, or is as long and starts first.
 - **No fault is lost or listed twice.** Every line is searched, apart from its time, unless it's blank or a whole pointing record. Each `fault` phrase that's kept is one fault, with that line's number and, up to its first NUL, its time. A `clear` or `ignore` phrase is never a fault. Lines that were seen to run together are searched one by one, each with its own time.
 - **NULs.** A line that holds a NUL is always named as damaged, and is never used as a pointing record. Each part between NULs is searched. A phrase after a NUL has no time, unless a new line was seen to run in between them.
@@ -134,7 +137,7 @@ These hold for every run that prints its report. They start from the table's row
 Only tested:
 - reading the phrase table, and that a good table is accepted
 - reading `--episodes`, `--gap`, `--from` and `--to`, and what the report's titles and `Window` line say of them
-- cutting the log into lines, and passing on the whole of each one as text, which includes bytes that aren't UTF-8, a byte-order mark, a stray ESC, a NUL and which characters count as spaces beyond ASCII's
+- cutting the log into lines, and passing on the whole of each one as text, which includes bytes that aren't UTF-8, a stray ESC, a NUL and which characters count as spaces beyond ASCII's
 - telling a line that has run into another from a time that an event quotes, which decides the time of the faults after it
 - that a good time is accepted, if it has a space for its `T` or has no offset
 - that a record with one character changed, added or dropped is still read, or else named

@@ -6,6 +6,7 @@ import ./phrases { Meaning, Phrase }
 import ./pointing { Record }
 import ./run_on
 import ./spacing
+import ./unseen
 import ./window { Window, is_within }
 
 pub table Damage | message: Str {
@@ -101,9 +102,9 @@ pub proof fn windows_that_meet(
   claim in_first == 0 or in_next == 0
 }
 
-// Takes a line as it was logged, with any color codes or byte-order mark.
+// Takes a line as it was logged, with any color codes or unseen characters.
 pub fn ControllerLog.add_line(edit self, bytes: [u8], searcher: Finder) {
-  spec logged = line_text(bytes, is_first: (old @line_count) == 0)
+  spec logged = line_text(bytes)
   spec is_blank = logged.is_blank()
   spec run_on_lines = run_on.split(logged.trim_start())
   spec is_run_on = not is_blank and run_on_lines.size > 1
@@ -171,7 +172,7 @@ pub fn ControllerLog.add_line(edit self, bytes: [u8], searcher: Finder) {
 
   @line_count += 1
   line = @line_count
-  whole = line_text(bytes, is_first: line == 1)
+  whole = line_text(bytes)
   if whole.is_blank() { return }
 
   parts = run_on.split(whole.trim_start())
@@ -203,21 +204,30 @@ pub fn ControllerLog.add_line(edit self, bytes: [u8], searcher: Finder) {
 }
 
 // The color codes go first, so that they can't change how anything else is read.
-fn line_text(bytes: [u8], is_first: Bool) -> Text {
+fn line_text(bytes: [u8]) -> Text {
   // Most lines have none, and needn't be copied.
   text = if bytes.has(color.esc) {
-    color.remove_codes(bytes).utf8_lossy()
+    unseen.visible_text(color.remove_codes(bytes))
   } else {
-    bytes.utf8_lossy()
+    unseen.visible_text(bytes)
   }
 
-  spacing.plain(if is_first { text.trim_prefix("\u{feff}") } else { text })
+  spacing.plain(text)
 }
 
 // `add_line`'s claims see a line only through its text, so colors can't change what it adds.
-pub proof fn colors_change_nothing(colored: [u8], plain: [u8], is_first: Bool) {
+pub proof fn colors_change_nothing(colored: [u8], plain: [u8]) {
   require color.is_colored(colored, plain)
-  claim line_text(colored, is_first) == line_text(plain, is_first)
+  claim line_text(colored) == line_text(plain)
+}
+
+// Nor can an unseen character, wherever it's added to a line that has no ESC.
+pub proof fn unseen_changes_nothing(marked: [u8], plain: [u8], character: [u8], at: Size) {
+  require unseen.is_unseen(character), not plain.has(color.esc)
+  require at <= plain.size, marked == plain[..at] + character + plain[at..]
+  claim line_text(marked) == line_text(plain)
+
+  unseen.adding_changes_nothing(plain[..at], character, plain[at..])
 }
 
 fn mentions_in(text: Str, line: Int, searcher: Finder) -> List<Mention> {

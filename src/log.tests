@@ -83,7 +83,10 @@ test "an offset after a space counts, unless an ASCII letter or digit follows it
   for code in 1..0x250 {
     c = Char.of(u32(code)) else panic("it's a character")
     if c == '\n' { continue }
-    expected = if c is 'a'..='z' | 'A'..='Z' | '0'..='9' { new_year } else { none }
+
+    // A soft hyphen is dropped, so what's after it comes next.
+    is_text = c is 'a'..='z' | 'A'..='Z' | '0'..='9' or (c == '\u{ad}' and after == "30")
+    expected = if is_text { new_year } else { none }
     expect (c, micros("2017-01-01 00:00:00 {offset}{c}{after}")) == (c, expected)
   }
 }

@@ -72,13 +72,7 @@ fn read_phrases(file: cli.File) -> List<Phrase> {
 
 fn read_log(path: Path?, searcher: Finder) -> ControllerLog {
   var night = ControllerLog.new()
-  {
-    // The log drops a byte-order mark itself, even from behind a color code. `each_line` would drop
-    // one too, if it read the first line.
-    var input = io.reader_or_stdin(path)
-    if input.read_until('\n') is some(first) { night.add_line(first, searcher) }
-    input.each_line(line => night.add_line(line, searcher))
-  } catch e {
+  io.reader_or_stdin(path).each_line(line => night.add_line(line, searcher)) catch e {
     fail Failure.bad_input("{e}")
   }
 

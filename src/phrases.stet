@@ -1,6 +1,7 @@
 // The engineer's table of fault phrases.
 import csv
 import ./spacing
+import ./unseen
 
 // A clear says that its code's fault is over, and an ignored phrase is harmless.
 pub type Meaning = fault | clear | ignore
@@ -60,7 +61,7 @@ pub fn single_spaced(text: Str) -> Text {
 pub fn read_table(text: Str) -> List<Phrase> {
   var phrases = List<Phrase>(), first_lines = Map<Text, Int>()
   var fault_codes = Set<Text>(), clears = List<(Int, Text)>()
-  for (line, row) in read_rows(spacing.plain(text)) {
+  for (line, row) in read_rows(spacing.plain(unseen.visible_text(text))) {
     phrase = read_phrase(row, line)
 
     // A search can't tell two phrases apart by their case or spacing.

@@ -41,6 +41,9 @@ awk '{ gsub(/ /, "\033[0m \033[1;31m"); print "\033[32m" $0 "\033[K" }' night.lo
 "$PROGRAM" phrases.csv colored.log > colored
 cmp colored out
 
+# So does the same night with unseen characters on each side of every space.
+sed "s/ /$(printf '\342\200\213 \302\255')/g" night.log | "$PROGRAM" phrases.csv | cmp - out
+
 # The same night with its line endings lost is one damaged line, and each fault keeps its time.
 awk '/ major / { print $1, $3 }' out | sort > times
 code=0
