@@ -943,3 +943,60 @@ test "an unseen character may be at any byte of a line, even in another" with sc
     }
   })
 }
+
+test "an event may quote a time after a dash, a curly quote or an arrow" with scenarios {
+  input = """
+    2027-01-06T23:00:00Z POINT cmd 1 2 0 0 act 1.5 2.5 0 0
+    2027-01-06T23:00:01Z pass 2027-01-06T22:55:00Z–2027-01-06T23:10:00Z aborted: az drive fault
+    2027-01-06T23:00:02Z pass “2027-01-06T22:55:00Z”→2027-01-06T23:10:00Z el drive fault
+
+    """
+  stdout = """
+    Window: from 2027-01-06T22:55:00.000Z to 2027-01-06T23:10:00.000Z
+    3 lines (0 damaged), 1 pointing record, 2 faults (0 unanchored)
+
+    Anchored faults (errors are actual minus commanded, in deg and deg/s)
+    time                      line  code  severity  phrase          record     age      az      el  az_err  el_err  az_rate_err  el_rate_err
+    2027-01-06T23:00:01.000Z     2  D110  major     az drive fault       1  1.000s  1.5000  2.5000  0.5000  0.5000     0.000000     0.000000
+    2027-01-06T23:00:02.000Z     3  D120  major     el drive fault       1  2.000s  1.5000  2.5000  0.5000  0.5000     0.000000     0.000000
+
+    Unanchored faults (no pointing record in the 2s before)
+    none
+
+    """
+  window = "--from 2027-01-06T22:55:00Z --to 2027-01-06T23:10:00Z"
+  with_tool(() => {
+    expect run_command("{window} phrases.csv", input: input) == CommandResult { stdout }
+  })
+}
+
+test "a time after an accented letter or a garbled character starts a line" with scenarios {
+  input = """
+    2027-01-06T23:00:00Z POINT cmd 1 2 0 0 act 1.5 2.5 0 0
+    2027-01-06T23:00:01Z drive fault, frein serré2027-01-06T23:10:00Z encoder glitch
+    2027-01-06T23:00:02Z brakes \u{fffd}2027-01-06T23:20:00Z el drive fault
+
+    """
+  stdout = """
+    3 lines (2 damaged), 1 pointing record, 3 faults (2 unanchored)
+
+    Anchored faults (errors are actual minus commanded, in deg and deg/s)
+    time                      line  code  severity  phrase       record     age      az      el  az_err  el_err  az_rate_err  el_rate_err
+    2027-01-06T23:00:01.000Z     2  D100  minor     drive fault       1  1.000s  1.5000  2.5000  0.5000  0.5000     0.000000     0.000000
+
+    Unanchored faults (no pointing record in the 2s before)
+    time                      line  code  severity  phrase
+    2027-01-06T23:10:00.000Z     2  E200  minor     encoder glitch
+    2027-01-06T23:20:00.000Z     3  D120  major     el drive fault
+
+    """
+  stderr = """
+    faultsort: log line 2: another line has run into it, so no pointing record in it is used
+    faultsort: log line 3: another line has run into it, so no pointing record in it is used
+
+    """
+  with_tool(() => {
+    expect run_command("phrases.csv", input: input)
+      == CommandResult { exit_code: 1, stdout, stderr }
+  })
+}
