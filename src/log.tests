@@ -1,3 +1,5 @@
+import unicode
+
 const states = "cmd 1 2 3 4 act 1 2 3 4"
 
 fn read(text: [u8]) -> ControllerLog {
@@ -218,6 +220,23 @@ test "a time that an event quotes doesn't start a line" {
   log = read("\r2027-01-06T23:00:00Z reset{before}2027-01-05T01:00:00Z drive fault")
   expect timed_faults(log) == [at("2027-01-06T23:00:00Z")]
   expect log.damaged.is_empty()
+}
+
+test "a time is quoted after any space, punctuation mark or symbol, and after nothing else" {
+  for code in 0..=0x10ffff {
+    c = Char.of(u32(code)) else continue
+    category = unicode.category(c).label
+    is_quoted = c == '\t' or category == "Zs" or (category[0] is 'P' | 'S' and c != '\u{fffd}')
+    lines = run_on.split(line_text("reset{c}2027-01-05T01:00:00Z"))
+    expect (code, lines.size) == (code, if is_quoted { 1 } else { 2 })
+  }
+}
+
+test "a time after a byte that isn't UTF-8 starts a line, even Latin-1's punctuation" {
+  byte = u8(each(0x80..0x100))
+  log = read(concat(["2027-01-06T23:00:00Z reset ", [byte], "2027-01-05T01:00:00Z drive fault"]))
+  expect timed_faults(log) == [at("2027-01-05T01:00:00Z")]
+  expect log.damaged == [DamagedLine { line: 1, damage: :run_on }]
 }
 
 test "a line with a stray ESC and other damage is named once, for the other damage" {

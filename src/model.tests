@@ -28,6 +28,7 @@ table Word | text: Str {
   digit    | "7"
   code     | "[E7]"
   degrees  | "°°"
+  quote    | "“2027-01-05T01:00:00Z”→2027-01-05T02:00:00Z"
 }
 
 table Gap | text: Str {
