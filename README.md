@@ -96,7 +96,7 @@ A time is RFC 3339. It may have a space for its `T`, its offset may also be writ
 
 A line with no time, or with a malformed pointing record, is *damaged*. It's named on standard error, and still searched for faults. A fault with no time is unanchored.
 
-A line is also damaged if another has run into it, as when a line ending is lost. It shows by a time that has no space or punctuation mark before it, since an event may quote a time after one of those. The faults in each part get that part's own time, and no pointing record in the line is used.
+A line is also damaged if another has run into it, as when a line ending is lost. It shows by a time that has no space, punctuation mark or symbol before it, since an event may quote a time after one of those. The marks and symbols are Unicode's categories P and S, except U+FFFD. The faults in each part get that part's own time, and no pointing record in the line is used.
 
 A line that holds a NUL is damaged, since a power cut leaves NULs in place of what was written. It's cut at its NULs, and each part is searched. Phrases before the first NUL keep their time. A phrase after a NUL has no time, unless a new line has run in between them, as when a time comes straight after the NULs. It then has that line's time.
 
@@ -150,6 +150,6 @@ Both reports, standard error and the exit code are compared with a slow model, o
 
 Checked on each run: the search library checks the tables that it builds, which its proofs rely on. The report checks that a phrase that was found is in the table and that an anchored fault has a time. Those are the only places where this program's own code can panic, short of running out of memory.
 
-Damage that leaves a well-formed line isn't noticed. That includes a changed digit, a record that's cut off inside its last number, and a line ending that's lost after a space or a punctuation mark, which gives the next line's faults the earlier time.
+Damage that leaves a well-formed line isn't noticed. That includes a changed digit, a record that's cut off inside its last number, and a line ending that's lost after a space, a punctuation mark or a symbol such as `°`, which gives the next line's faults the earlier time.
 
 The records and the phrases that are found are kept in memory, whatever the window. A 70 MB log of twelve hours, with 10,000 phrases, took half a second and 140 MB. A million anchored faults took 1.5 seconds and 400 MB as one episode, and 3 seconds and 1.1 GB as a million.

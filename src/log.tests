@@ -189,7 +189,7 @@ table Stamp | text: Str {
 table Entry | text: Text {
   fault     | " drive fault"
   faults    | " ACU: drive fault, drive fault 7"
-  quiet     | " wind at 45°"
+  quiet     | " wind at 45°, frein serré"
   quoting   | " drive fault since 2027-01-05T01:00:00Z, drive fault"
   record    | " POINT {states}"
   bare      | ""
@@ -216,7 +216,7 @@ test "losing line endings loses no fault, changes no fault's time, and is named"
 }
 
 test "a time that an event quotes doesn't start a line" {
-  before = each(" ", "\t", " (", " since=", " \"", " acu.log.", " acu_")
+  before = each(" ", "\t", " (", " since=", " \"", " acu.log.", " acu_", " at 45°", ".\u{feff}")
   log = read("\r2027-01-06T23:00:00Z reset{before}2027-01-05T01:00:00Z drive fault")
   expect timed_faults(log) == [at("2027-01-06T23:00:00Z")]
   expect log.damaged.is_empty()

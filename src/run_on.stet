@@ -1,4 +1,5 @@
 // Takes apart lines that ran together, because a line ending was lost.
+import unicode
 
 // Returns the lines that the text is made of. That's just the text itself, unless a time has run
 // into it.
@@ -31,15 +32,19 @@ pub fn split(text: Str) -> List<Str> {
 // A 0 stands for any digit, and the T for whatever may part a date from its time.
 const time_shape = "0000-00-00T00:00:00"
 
-// An event may quote a time, but it puts a space or a punctuation mark before it.
-const before_quoted_time =
-  ascii_set_where(c => c is '\t' | ' '..='~' and not c.is_letter() and not c.is_digit())
-
-fn time_runs_in(text: [u8], at: Int) -> Bool {
+fn time_runs_in(text: Str, at: Int) -> Bool {
   0 < at <= text.size - time_shape.size
     and text[at + 4] == '-'
-    and not before_quoted_time.has(text[at - 1])
-    and every i in 0..time_shape.size { fits(text[at + i], time_shape[i]) }
+    and (every i in 0..time_shape.size { fits(text[at + i], time_shape[i]) })
+    and not can_quote_time(text[..at])
+}
+
+// An event may quote a time, but it puts a space, a punctuation mark or a symbol before it. U+FFFD
+// is a symbol too, but it stands for something garbled.
+fn can_quote_time(before: Str) -> Bool {
+  var rest = before
+  c = rest.next_back() else return false
+  c is ' ' | '\t' or (unicode.is_punctuation_or_symbol(c) and c != '\u{fffd}')
 }
 
 fn fits(byte: u8, shape: u8) -> Bool {
