@@ -1000,3 +1000,36 @@ test "a time after an accented letter or a garbled character starts a line" with
       == CommandResult { exit_code: 1, stdout, stderr }
   })
 }
+
+test "a table's other columns may share a name, but its own may not" with scenarios {
+  input = """
+    2027-01-06T23:00:00Z POINT cmd 1 2 0 0 act 1.5 2.5 0 0
+    2027-01-06T23:00:01Z drive fault
+
+    """
+  stdout = """
+    2 lines (0 damaged), 1 pointing record, 1 fault (0 unanchored)
+
+    Anchored faults (errors are actual minus commanded, in deg and deg/s)
+    time                      line  code  severity  phrase       record     age      az      el  az_err  el_err  az_rate_err  el_rate_err
+    2027-01-06T23:00:01.000Z     2  D100  minor     drive fault       1  1.000s  1.5000  2.5000  0.5000  0.5000     0.000000     0.000000
+
+    Unanchored faults (no pointing record in the 2s before)
+    none
+
+    """
+  stderr = "faultsort: phrase table: two columns have the same name, on line 1\n"
+  with_tool(() => {
+    write_file(
+      "notes.csv",
+      "notes,code,severity,phrase,notes,Notes\na,D100,minor,drive fault,b,c\n",
+    )
+    expect run_command("notes.csv", input: input) == CommandResult { stdout }
+
+    write_file(
+      "bad.csv",
+      "code,severity,phrase,notes,notes,Phrase\nD100,minor,drive fault,a,b,encoder glitch\n",
+    )
+    expect run_command("bad.csv", input: input) == CommandResult { exit_code: 2, stderr }
+  })
+}
