@@ -142,3 +142,44 @@ test "an unseen character anywhere in a table changes nothing" {
   expect read_table("{header}D1,minor,{unseen}") fails :blank_cell(2, "phrase")
   expect read_table("{header}D1,minor,stall\nD2,major,st{unseen}all") fails :repeated_phrase(3, 2)
 }
+
+// Each of these may be the name of another column, and each of its cells.
+table Other  | cell: Str {
+  notes      | "notes"
+  upper_case | " NOTES "
+  empty      | ""
+  space      | " "
+  quoted     | "\"a \"\"b\"\", c\""
+  two_lines  | "\"see\r\nalso\""
+  padded     | "\"\nnotes\n\""
+}
+
+// Puts the other columns among the row's cells.
+fn row_with(take cells: List<Text>, others: [(u8, Other)], line_end: Str) -> Text {
+  for (place, other) in others { cells.insert(Int(place) % (cells.size + 1), other.cell) }
+  "{cells.join(",")}{line_end}"
+}
+
+test "other columns change no row, and no row's line, whatever their names" (
+  others: List<(u8, Other)>,
+  has_cr: Bool,
+  starts_blank: Bool,
+) {
+  line_end = if has_cr { "\r\n" } else { "\n" }
+  text = (if starts_blank { line_end.repeat(2) } else { "" })
+    + row_with(["code", "Severity", "\"phrase\n\"", "counts_as"], others, line_end)
+    + row_with(["D1", "minor", "stall", ""], others, line_end)
+  expect read_table(text) == [Phrase { code: "D1", severity: "minor", text: "stall" }]
+
+  next_line = text.count("\n") + 1
+  expect refused_lines(text + row_with(["", "minor", "halt", ""], others, "")) == [next_line]
+  expect refused_lines("{text}D2,minor") == [next_line]
+}
+
+test "a repeated code, severity, phrase or counts_as is refused, however it's written" {
+  name = each("code", "severity", "phrase", "counts_as")
+  again = each(copy name, name.upper_ascii(), " {name}\t", "\"{name}\n\"", "\u{200b}{name}")
+  expect read_table("\n{again},x,x,{full_header}") fails :not_csv(
+    "two columns have the same name, on line 2"
+  )
+}
