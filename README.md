@@ -67,7 +67,7 @@ TIME is written like the time of a log line, with nothing after it, and is UTC i
 - The summary counts the window's pointing records, faults and episodes, so it may have an anchored fault and no record. Its lines and damaged lines are the whole log's, as are the line numbers, the warnings and the exit code.
 
 ## The phrase table
-It's a CSV file with a header. Codes and severities are any one line of text, and other columns are ignored.
+It's a CSV file with a header. Codes and severities are any one line of text, and other columns are ignored, even if they share a name. A header that repeats `code`, `severity`, `phrase` or `counts_as`, in any case, is refused.
 
     code,severity,phrase
     D100,minor,drive fault

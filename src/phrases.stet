@@ -109,9 +109,9 @@ fn check_cell(cell: Str, line: Int, column: Str, may_be_blank: Bool) {
 fn read_rows(text: Str) -> List<(Int, Row)> {
   options = csv.RecordOptions { allow_missing: ["counts_as"], trim_cells: true }
   var rows = List<(Int, Row)>()
-  var reader = csv.named_reader(text, ',') catch e { fail TableError.not_csv("{e}") }
+  tidied = with_tidy_header(text) catch e { fail TableError.not_csv("{e}") }
+  var reader = csv.named_reader(tidied, ',') catch e { fail TableError.not_csv("{e}") }
   {
-    reader.rename_columns(name => name.trim().lower_ascii())
     while reader.next() { rows.push((reader.line, reader.decode<Row>(options))) }
   } catch e {
     fail TableError.not_csv(match e {
@@ -122,4 +122,27 @@ fn read_rows(text: Str) -> List<(Int, Row)> {
   }
 
   rows
+}
+
+// Trims the columns' names and puts them in lower case. The CSV reader refuses any repeated name
+// but an empty one, so the repeats are emptied, unless they name one of a Row's columns.
+fn with_tidy_header(text: Str) -> Text {
+  var reader = csv.reader(text, ',')
+  if not reader.next() { return text }
+
+  own_names = csv.column_names<Row>()
+  var writer = csv.Writer.for_programs(','), seen = Set<Text>()
+  for cell in reader.row {
+    name = cell.trim().lower_ascii()
+    writer.write_cell(if seen.has(name) and not own_names.has(name) { "" } else { name })
+    seen.add(name)
+  }
+
+  writer.end_row()
+
+  // Blank lines make up for any line breaks that the names have lost, so each row keeps its line.
+  last_line = reader.line + reader.row.join(",").count("\n")
+  top = "\n".repeat(reader.line - 1) + writer.take_text()
+  rows = text.split_n('\n', last_line + 1).get(last_line) else ""
+  top + "\n".repeat(last_line - top.count("\n")) + rows
 }
