@@ -84,7 +84,7 @@ A `clear` phrase says that its code's fault is over, and an `ignore` phrase is h
 
 A table is also refused if a code, a severity or a phrase holds a line break (CR or LF), which is how two stray quotes show. Other columns may hold line breaks, since notes often do. So two stray quotes in such a column aren't noticed, and the rows that they swallow are never searched for.
 
-A phrase matches whole words within one line, whatever their spacing and the case of A to Z. A word is a run of ASCII letters and digits. Where phrases overlap, even in part, only the longest is reported.
+A phrase matches whole words within one line, whatever their spacing and the case of A to Z. A word is a run of ASCII letters and digits. Where phrases overlap, even in part, only the longest is reported. Accents and apostrophes must be written alike in the table and the log, so `can’t` doesn't find `can't`.
 
 ## The log
 Each line starts with a time, and is a pointing record or a free-text event. Lines needn't be in order.
@@ -100,7 +100,7 @@ A line is also damaged if another has run into it, as when a line ending is lost
 
 A line that holds a NUL is damaged, since a power cut leaves NULs in place of what was written. It's cut at its NULs, and each part is searched. Phrases before the first NUL keep their time. A phrase after a NUL has no time, unless a new line has run in between them, as when a time comes straight after the NULs. It then has that line's time.
 
-A terminal's color codes are removed from each line before anything else is read. A code is ESC, `[`, any run of digits, `;` and `:`, and then `m` or `K`. A line that has an ESC left in it is damaged. It's still searched, and its faults keep its time.
+A terminal's color codes are removed from each line before anything else is read. A code is ESC, `[`, any run of digits, `;` and `:`, and then `m` or `K`. A line that has an ESC left in it is damaged. It's still searched, and its faults keep its time. A color code that's written out as text, such as `^[[31m`, isn't removed, and may hide a fault's first word.
 
 Six unseen characters are then dropped, with nothing in their place: the soft hyphen (U+00AD), the zero-width space (U+200B), the marks of direction (U+200E and U+200F), the word joiner (U+2060) and the byte-order mark (U+FEFF). They're also dropped from the table, before it's read.
 
@@ -150,6 +150,6 @@ Both reports, standard error and the exit code are compared with a slow model, o
 
 Checked on each run: the search library checks the tables that it builds, which its proofs rely on. The report checks that a phrase that was found is in the table and that an anchored fault has a time. Those are the only places where this program's own code can panic, short of running out of memory.
 
-Damage that leaves a well-formed line isn't noticed. That includes a changed digit, a record that's cut off inside its last number, and a line ending that's lost after a space, a punctuation mark or a symbol such as `°`, which gives the next line's faults the earlier time.
+Damage that leaves a well-formed line isn't noticed. That includes a changed digit, a record that's cut off inside its last number, and a line ending that's lost after a space, a punctuation mark or a symbol such as `°`, which gives the next line's faults the earlier time. A last line that's cut short may give a lesser fault, as `az drive fault lat` does.
 
 The records and the phrases that are found are kept in memory, whatever the window. A 70 MB log of twelve hours, with 10,000 phrases, took half a second and 140 MB. A million anchored faults took 1.5 seconds and 400 MB as one episode, and 3 seconds and 1.1 GB as a million.
