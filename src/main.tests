@@ -1,44 +1,12 @@
 // These tests run the real main on a simulated machine.
 import server/scenarios { CommandResult, run_command, start_command, write_file }
-
-const sample_phrases: [u8] = embed "../sample/phrases.csv"
-const sample_log: [u8] = embed "../sample/night.log"
-const sample_report: [u8] = embed "../sample/report.txt"
-
-const table_with_clears = """
-  code,severity,phrase,counts_as
-  D100,minor,drive fault,
-  D110,major,az drive fault,fault
-  D110,critical,az drive fault latched,FAULT
-  D110,,az drive fault cleared,clear
-  D110,,az drive reset,Clear
-  E200,minor,encoder glitch,
-  E200,,encoder ok,clear
-  ,,no drive fault,ignore
-
-  """
-
-const table_for_passes = """
-  code,severity,phrase,counts_as
-  D100,minor,drive fault,
-  D110,major,az drive fault,
-  D110,,az drive fault cleared,clear
-  E200,minor,encoder glitch,
-  E200,,encoder glitch cleared,clear
-
-  """
-
-fn with_tool(scene: fn()) {
-  scenarios.run(main, autostart: false, () => {
-    write_file("phrases.csv", sample_phrases)
-    write_file("clears.csv", table_with_clears)
-    write_file("passes.csv", table_for_passes)
-    write_file("night.log", sample_log)
-    scene()
-  })
+import ./end_to_end/tool {
+  sample_log, sample_phrases, sample_report, sort_log, table_with_clears, with_tool,
 }
 
-test "the sample night, from a file or from standard input" with scenarios {
+with scenarios
+
+test "the sample night, from a file or from standard input" {
   expected = CommandResult { stdout: sample_report.utf8_lossy() }
   with_tool(() => {
     expect run_command("phrases.csv night.log") == expected
@@ -48,7 +16,7 @@ test "the sample night, from a file or from standard input" with scenarios {
   })
 }
 
-test "an empty log has no faults" with scenarios {
+test "an empty log has no faults" {
   stdout = """
     0 lines (0 damaged), 0 pointing records, 0 faults (0 unanchored)
 
@@ -59,12 +27,10 @@ test "an empty log has no faults" with scenarios {
     none
 
     """
-  with_tool(() => {
-    expect run_command("phrases.csv", input: "") == CommandResult { stdout }
-  })
+  expect sort_log("") == CommandResult { stdout }
 }
 
-test "damaged lines are named, the report is still made, and the exit code is 1" with scenarios {
+test "damaged lines are named, the report is still made, and the exit code is 1" {
   input = "2027-01-06T23:00:00Z POINT cmd 1 2\n00:01Z az drive fault\n"
   stdout = """
     2 lines (2 damaged), 0 pointing records, 1 fault (1 unanchored)
@@ -82,13 +48,10 @@ test "damaged lines are named, the report is still made, and the exit code is 1"
     faultsort: log line 2: no time can be read at the start of the line
 
     """
-  with_tool(() => {
-    expect run_command("phrases.csv", input: input)
-      == CommandResult { exit_code: 1, stdout, stderr }
-  })
+  expect sort_log(input) == CommandResult { exit_code: 1, stdout, stderr }
 }
 
-test "input that can't be used gives no report, and the exit code is 2" with scenarios {
+test "input that can't be used gives no report, and the exit code is 2" {
   with_tool(() => {
     missing = CommandResult { exit_code: 2, stderr: "faultsort: \"x\": no such file or folder\n" }
     expect run_command("x night.log") == missing
@@ -103,7 +66,7 @@ test "input that can't be used gives no report, and the exit code is 2" with sce
   })
 }
 
-test "a reader that goes away ends the tool with 141" with scenarios {
+test "a reader that goes away ends the tool with 141" {
   with_tool(() => {
     process = start_command("phrases.csv night.log")
     process.close_output()
@@ -111,26 +74,20 @@ test "a reader that goes away ends the tool with 141" with scenarios {
   })
 }
 
-test "a last line needs no ending, and a byte-order mark isn't damage" with scenarios {
+test "a last line needs no ending, and a byte-order mark isn't damage" {
   input = "\u{feff}{sample_log.utf8_lossy().trim_end()}"
-  with_tool(() => {
-    expect run_command("phrases.csv", input: input)
-      == CommandResult { stdout: sample_report.utf8_lossy() }
-  })
+  expect sort_log(input) == CommandResult { stdout: sample_report.utf8_lossy() }
 }
 
-test "a byte that isn't ASCII after a date damages only its own line" with scenarios {
+test "a byte that isn't ASCII after a date damages only its own line" {
   input = concat([sample_log, "2027-01-06é23:14:31Z drive fault\n"])
-  with_tool(() => {
-    run = run_command("phrases.csv", input: input)
-    expect run.exit_code == 1
-    expect run.stderr == "faultsort: log line 8: no time can be read at the start of the line\n"
-    expect run.stdout.lines()[0]
-      == "8 lines (1 damaged), 3 pointing records, 5 faults (2 unanchored)"
-  })
+  run = sort_log(input)
+  expect run.exit_code == 1
+  expect run.stderr == "faultsort: log line 8: no time can be read at the start of the line\n"
+  expect run.stdout.lines()[0] == "8 lines (1 damaged), 3 pointing records, 5 faults (2 unanchored)"
 }
 
-test "a table that's refused says why" with scenarios {
+test "a table that's refused says why" {
   (table_text, why) = each(
     ("code,severity,phrase\n", "the table has no phrases"),
     ("code,severity,phrase\nA,,stall\n", "line 2: the severity is blank"),
@@ -140,15 +97,12 @@ test "a table that's refused says why" with scenarios {
       "line 2: counts_as has to be fault, clear, ignore or blank",
     ),
   )
-  with_tool(() => {
-    write_file("bad.csv", table_text)
-    expect run_command("bad.csv night.log")
-      == CommandResult { exit_code: 2, stderr: "faultsort: phrase table: {why}\n" }
-  })
+  expect sort_log(sample_log, phrases: table_text)
+    == CommandResult { exit_code: 2, stderr: "faultsort: phrase table: {why}\n" }
 }
 
 // This is what `cat a.log b.log` gives if a.log has no last line ending.
-test "lines that ran together keep their own faults and times, and are named" with scenarios {
+test "lines that ran together keep their own faults and times, and are named" {
   input = """
     2027-01-06T23:00:00Z POINT cmd 1 2 3 4 act 1 2 3 4
     2027-01-06T23:00:01Z encoder glitch2027-01-06T23:00:40Z az drive fault
@@ -167,26 +121,21 @@ test "lines that ran together keep their own faults and times, and are named" wi
     """
   stderr =
     "faultsort: log line 2: another line has run into it, so no pointing record in it is used\n"
-  with_tool(() => {
-    expect run_command("phrases.csv", input: input)
-      == CommandResult { exit_code: 1, stdout, stderr }
-  })
+  expect sort_log(input) == CommandResult { exit_code: 1, stdout, stderr }
 }
 
 // Text that's pasted from a manual or a web page often has these.
-test "a no-break space in the table or the log doesn't hide a fault" with scenarios {
+test "a no-break space in the table or the log doesn't hide a fault" {
   expected = CommandResult { stdout: sample_report.utf8_lossy() }
-  with_tool(() => {
-    write_file("pasted.csv", sample_phrases.replace("latched", "latched\u{a0}"))
-    expect run_command("pasted.csv night.log") == expected
-    expect run_command("phrases.csv", input: sample_log.replace(" ", "\u{a0}")) == expected
-  })
+  expect sort_log(sample_log, phrases: sample_phrases.replace("latched", "latched\u{a0}"))
+    == expected
+  expect sort_log(sample_log.replace(" ", "\u{a0}")) == expected
 }
 
 const esc = "\u{1b}"
 
 // A log that's captured from a console has these.
-test "color codes hide no fault and no record, and a line of them is blank" with scenarios {
+test "color codes hide no fault and no record, and a line of them is blank" {
   input = """
     {esc}[32m2027-01-06T23:14:05Z POINT cmd 181.25 45.1 0.015 -0.002 act 181.238 45.101 0.0031 -0.0021{esc}[0m
     2027-01-06T23:14:05.4Z {esc}[31maz drive fault{esc}[0m
@@ -206,12 +155,10 @@ test "color codes hide no fault and no record, and a line of them is blank" with
     none
 
     """
-  with_tool(() => {
-    expect run_command("phrases.csv", input: input) == CommandResult { stdout }
-  })
+  expect sort_log(input) == CommandResult { stdout }
 }
 
-test "a line with any other ESC is named once, and its fault keeps its time" with scenarios {
+test "a line with any other ESC is named once, and its fault keeps its time" {
   input = """
     2027-01-06T23:14:05Z POINT cmd 181.25 45.1 0.015 -0.002 act 181.238 45.101 0.0031 -0.0021
     2027-01-06T23:14:05.5Z {esc}[2J {esc}[31mel drive fault{esc}[0m {esc}[3
@@ -230,28 +177,22 @@ test "a line with any other ESC is named once, and its fault keeps its time" wit
     """
   stderr =
     "faultsort: log line 2: it has an ESC that doesn't start a color code, and may hide a fault\n"
-  with_tool(() => {
-    expect run_command("phrases.csv", input: input)
-      == CommandResult { exit_code: 1, stdout, stderr }
-  })
+  expect sort_log(input) == CommandResult { exit_code: 1, stdout, stderr }
 }
 
-test "a color code may be at any byte of a line, even in a byte-order mark" with scenarios {
+test "a color code may be at any byte of a line, even in a byte-order mark" {
   log = "\u{feff}2027-01-06T23:14:05Z az\u{a0}drive fault\r\n".bytes
-  with_tool(() => {
-    expected = run_command("phrases.csv", input: log)
-    expect expected.exit_code == 0 and expected.stdout.contains("D110")
-    for at in 0..log.size {
-      expect run_command("phrases.csv", input: concat([log[..at], "{esc}[0m", log[at..]]))
-        == expected
-    }
-  })
+  expected = sort_log(log)
+  expect expected.exit_code == 0 and expected.stdout.contains("D110")
+  for at in 0..log.size {
+    expect sort_log(concat([log[..at], "{esc}[0m", log[at..]])) == expected
+  }
 }
 
 const bad_record =
   "not used as a pointing record: expected TIME POINT cmd, 4 numbers, act, 4 numbers"
 
-test "a record whose word POINT is garbled is named, and still searched" with scenarios {
+test "a record whose word POINT is garbled is named, and still searched" {
   input = """
     2027-01-06T23:14:04Z POINT cmd 181.25 45.1 0.015 -0.002 act 181.238 45.101 0.0031 -0.0021
     2027-01-06T23:14:05Z P0INT cmd 181.5 45.2 0.015 -0.002 act 181.1 45.25 0 0
@@ -273,13 +214,10 @@ test "a record whose word POINT is garbled is named, and still searched" with sc
 
     """
   stderr = [2, 3, 4].map(line => "faultsort: log line {line}: {bad_record}\n").join("")
-  with_tool(() => {
-    expect run_command("phrases.csv", input: input)
-      == CommandResult { exit_code: 1, stdout, stderr }
-  })
+  expect sort_log(input) == CommandResult { exit_code: 1, stdout, stderr }
 }
 
-test "a table whose rows were joined by two stray quotes is refused" with scenarios {
+test "a table whose rows were joined by two stray quotes is refused" {
   (rows, why) = each(
     (
       "W300,major,wind stow\nD100,minor,\"drive fault\nE200,minor,encoder glitch\"\n",
@@ -290,14 +228,11 @@ test "a table whose rows were joined by two stray quotes is refused" with scenar
       "line 2: the code has a line break in it, so look for a stray quote",
     ),
   )
-  with_tool(() => {
-    write_file("bad.csv", "code,severity,phrase\n{rows}")
-    expect run_command("bad.csv", input: "2027-01-06T23:14:04Z drive fault\n")
-      == CommandResult { exit_code: 2, stderr: "faultsort: phrase table: {why}\n" }
-  })
+  expect sort_log("2027-01-06T23:14:04Z drive fault\n", phrases: "code,severity,phrase\n{rows}")
+    == CommandResult { exit_code: 2, stderr: "faultsort: phrase table: {why}\n" }
 }
 
-test "a table's other columns may hold line breaks" with scenarios {
+test "a table's other columns may hold line breaks" {
   table_text = """
     code,severity,phrase,note
     D100,minor,drive fault,"Reset the drive.
@@ -317,14 +252,11 @@ test "a table's other columns may hold line breaks" with scenarios {
     2027-01-06T23:14:04.000Z     1  E200  minor     encoder glitch
 
     """
-  with_tool(() => {
-    write_file("notes.csv", table_text)
-    expect run_command("notes.csv", input: "2027-01-06T23:14:04Z drive fault, encoder glitch\n")
-      == CommandResult { stdout }
-  })
+  expect sort_log("2027-01-06T23:14:04Z drive fault, encoder glitch\n", phrases: table_text)
+    == CommandResult { stdout }
 }
 
-test "an event that has SETPOINT cmd, or act among too few numbers, isn't damaged" with scenarios {
+test "an event that has SETPOINT cmd, or act among too few numbers, isn't damaged" {
   input = """
     2027-01-06T23:14:04Z POINT cmd 181.25 45.1 0.015 -0.002 act 181.238 45.101 0.0031 -0.0021
     2027-01-06T23:14:04.5Z SETPOINT cmd 3 refused, drive fault
@@ -342,12 +274,10 @@ test "an event that has SETPOINT cmd, or act among too few numbers, isn't damage
     none
 
     """
-  with_tool(() => {
-    expect run_command("phrases.csv", input: input) == CommandResult { stdout }
-  })
+  expect sort_log(input) == CommandResult { stdout }
 }
 
-test "POINT as the first word, or POINT cmd after a space, marks a record" with scenarios {
+test "POINT as the first word, or POINT cmd after a space, marks a record" {
   input = """
     2027-01-06T23:14:04Z POINT model reloaded
     2027-01-06T23:14:05Z ACU: POINT cmd 181.25 drive fault
@@ -365,10 +295,7 @@ test "POINT as the first word, or POINT cmd after a space, marks a record" with 
 
     """
   stderr = [1, 2].map(line => "faultsort: log line {line}: {bad_record}\n").join("")
-  with_tool(() => {
-    expect run_command("phrases.csv", input: input)
-      == CommandResult { exit_code: 1, stdout, stderr }
-  })
+  expect sort_log(input) == CommandResult { exit_code: 1, stdout, stderr }
 }
 
 const night_with_clears = """
@@ -384,7 +311,7 @@ const night_with_clears = """
 
   """
 
-test "clears and harmless phrases hide the faults in them, and aren't listed" with scenarios {
+test "clears and harmless phrases hide the faults in them, and aren't listed" {
   stdout = """
     9 lines (0 damaged), 2 pointing records, 5 faults (2 unanchored)
 
@@ -400,12 +327,10 @@ test "clears and harmless phrases hide the faults in them, and aren't listed" wi
     2027-01-06T23:06:00.000Z     9  D100  minor     drive fault
 
     """
-  with_tool(() => {
-    expect run_command("clears.csv", input: night_with_clears) == CommandResult { stdout }
-  })
+  expect sort_log(night_with_clears, phrases: table_with_clears) == CommandResult { stdout }
 }
 
-test "a clear whose code has no fault row refuses the table" with scenarios {
+test "a clear whose code has no fault row refuses the table" {
   table_text = """
     code,severity,phrase,counts_as
     D110,,az drive reset,clear
@@ -415,14 +340,11 @@ test "a clear whose code has no fault row refuses the table" with scenarios {
 
     """
   stderr = "faultsort: phrase table: line 4: this clear's code has no fault row\n"
-  with_tool(() => {
-    write_file("bad.csv", table_text)
-    expect run_command("bad.csv", input: "2027-01-06T23:00:00.000Z encoder glitch\n")
-      == CommandResult { exit_code: 2, stderr }
-  })
+  expect sort_log("2027-01-06T23:00:00.000Z encoder glitch\n", phrases: table_text)
+    == CommandResult { exit_code: 2, stderr }
 }
 
-test "--episodes gives a row for each incident" with scenarios {
+test "--episodes gives a row for each incident" {
   stdout = """
     9 lines (0 damaged), 2 pointing records, 5 faults (2 unanchored), 3 episodes
 
@@ -433,13 +355,10 @@ test "--episodes gives a row for each incident" with scenarios {
     2027-01-06T23:06:00.000Z     9  D100  minor           drive fault          1           1  0.000s         -         -        -        -       -
 
     """
-  with_tool(() => {
-    expect run_command("--episodes clears.csv", input: night_with_clears)
-      == CommandResult { stdout }
-  })
+  expect sort_log(night_with_clears, "--episodes", table_with_clears) == CommandResult { stdout }
 }
 
-test "the gap is 30 seconds from the fault before, wherever that is in the log" with scenarios {
+test "the gap is 30 seconds from the fault before, wherever that is in the log" {
   input = """
     2027-01-06T23:01:00.000Z drive fault
     2027-01-06T23:00:00.000Z drive fault
@@ -458,12 +377,10 @@ test "the gap is 30 seconds from the fault before, wherever that is in the log" 
     2027-01-06T23:01:30.000001Z     5  D100  minor     drive fault          1           1   0.000s        -   -   -       -       -
 
     """
-  with_tool(() => {
-    expect run_command("--episodes phrases.csv", input: input) == CommandResult { stdout }
-  })
+  expect sort_log(input, "--episodes") == CommandResult { stdout }
 }
 
-test "a clear ends its code's latest episode, even within a line" with scenarios {
+test "a clear ends its code's latest episode, even within a line" {
   input = """
     2027-01-06T23:00:00.000Z az drive reset
     2027-01-06T23:00:01.000Z az drive fault; az drive reset; az drive fault
@@ -493,13 +410,11 @@ test "a clear ends its code's latest episode, even within a line" with scenarios
   stderr = [9, 10]
     .map(line => "faultsort: log line {line}: no time can be read at the start of the line\n")
     .join("")
-  with_tool(() => {
-    expect run_command("--episodes --gap 5 clears.csv", input: input)
-      == CommandResult { exit_code: 1, stdout, stderr }
-  })
+  expect sort_log(input, "--episodes --gap 5", table_with_clears)
+    == CommandResult { exit_code: 1, stdout, stderr }
 }
 
-test "an episode has its first anchored position, and its worst errors" with scenarios {
+test "an episode has its first anchored position, and its worst errors" {
   input = """
     2027-01-06T23:00:00.000Z el drive fault
     2027-01-06T23:00:01.000Z POINT cmd 0.0625 30 0.015 0 act 359.9375 30.5 0.015 0
@@ -524,12 +439,10 @@ test "an episode has its first anchored position, and its worst errors" with sce
     2027-01-06T23:02:00.000Z    10  D120  major     el drive fault       2           0  1.000s        -    0.2500  30.0000  -359.5000  -0.1250
 
     """
-  with_tool(() => {
-    expect run_command("--episodes phrases.csv", input: input) == CommandResult { stdout }
-  })
+  expect sort_log(input, "--episodes") == CommandResult { stdout }
 }
 
-test "a night with no faults has no episodes" with scenarios {
+test "a night with no faults has no episodes" {
   input = """
     2027-01-06T23:00:00.000Z selftest: no drive fault
     2027-01-06T23:00:01.000Z encoder ok
@@ -542,23 +455,19 @@ test "a night with no faults has no episodes" with scenarios {
     none
 
     """
-  with_tool(() => {
-    expect run_command("--episodes --gap 0 clears.csv", input: input) == CommandResult { stdout }
-  })
+  expect sort_log(input, "--episodes --gap 0", table_with_clears) == CommandResult { stdout }
 }
 
-test "the gap may be a whole day, and the title gives it in seconds" with scenarios {
+test "the gap may be a whole day, and the title gives it in seconds" {
   input = "2027-01-06T23:00:00Z drive fault\n2027-01-07T23:00:00Z drive fault\n"
-  with_tool(() => {
-    expect run_command("--episodes --gap 86400 phrases.csv", input: input).stdout.lines()[..3] == [
-      "2 lines (0 damaged), 0 pointing records, 2 faults (2 unanchored), 1 episode",
-      "",
-      "Episodes (gap 86400s; errors are the worst, actual minus commanded, in deg)",
-    ]
-  })
+  expect sort_log(input, "--episodes --gap 86400").stdout.lines()[..3] == [
+    "2 lines (0 damaged), 0 pointing records, 2 faults (2 unanchored), 1 episode",
+    "",
+    "Episodes (gap 86400s; errors are the worst, actual minus commanded, in deg)",
+  ]
 }
 
-test "any other gap, or one without --episodes, gives the exit code 2" with scenarios {
+test "any other gap, or one without --episodes, gives the exit code 2" {
   options = each(
     "--gap 10",
     "--gap 30",
@@ -569,27 +478,23 @@ test "any other gap, or one without --episodes, gives the exit code 2" with scen
     "--episodes --gap=",
     "--episodes --gap 99999999999999999999",
   )
-  with_tool(() => {
-    run = run_command("{options} phrases.csv", input: "2027-01-06T23:00:00.000Z drive fault\n")
-    expect run.exit_code == 2 and run.stdout == "" and run.stderr.contains("--gap")
-  })
+  run = sort_log("2027-01-06T23:00:00.000Z drive fault\n", options)
+  expect run.exit_code == 2 and run.stdout == "" and run.stderr.contains("--gap")
 }
 
-test "clears keep their own times and places in lines that ran together" with scenarios {
+test "clears keep their own times and places in lines that ran together" {
   input = """
     2027-01-06T23:00:05Z encoder ok, encoder glitch2027-01-06T23:00:05Z encoder ok2027-01-06T23:00:01Z encoder glitch
     0001-01-01T00:00:00Z az drive fault
     9999-01-01T00:00:00Z az drive reset
     """
-  with_tool(() => {
-    run = run_command("--episodes clears.csv", input: input)
-    expect run.exit_code == 1
-    expect run.stdout.lines()[4..].map(row => phrases.single_spaced(row)) == [
-      "0001-01-01T00:00:00.000Z 2 D110 major az drive fault 1 1 0.000s 315506361600.000s - - - -",
-      "2027-01-06T23:00:01.000Z 1 E200 minor encoder glitch 1 1 0.000s 4.000s - - - -",
-      "2027-01-06T23:00:05.000Z 1 E200 minor encoder glitch 1 1 0.000s 0.000s - - - -",
-    ]
-  })
+  run = sort_log(input, "--episodes", table_with_clears)
+  expect run.exit_code == 1
+  expect run.stdout.lines()[4..].map(row => phrases.single_spaced(row)) == [
+    "0001-01-01T00:00:00.000Z 2 D110 major az drive fault 1 1 0.000s 315506361600.000s - - - -",
+    "2027-01-06T23:00:01.000Z 1 E200 minor encoder glitch 1 1 0.000s 4.000s - - - -",
+    "2027-01-06T23:00:05.000Z 1 E200 minor encoder glitch 1 1 0.000s 0.000s - - - -",
+  ]
 }
 
 const night_of_passes = """
@@ -608,7 +513,7 @@ const night_of_passes = """
 
 const one_pass = "--from 2027-01-06T23:10:00Z --to 2027-01-06T23:20:00Z"
 
-test "a window includes --from and excludes --to, to the microsecond" with scenarios {
+test "a window includes --from and excludes --to, to the microsecond" {
   stdout = """
     Window: from 2027-01-06T23:10:00.000Z to 2027-01-06T23:20:00.000Z
     10 lines (0 damaged), 1 pointing record, 3 faults (2 unanchored)
@@ -623,12 +528,10 @@ test "a window includes --from and excludes --to, to the microsecond" with scena
     2027-01-06T23:19:59.999999Z     7  E200  minor     encoder glitch
 
     """
-  with_tool(() => {
-    expect run_command("{one_pass} passes.csv", input: night_of_passes) == CommandResult { stdout }
-  })
+  expect sort_log(night_of_passes, one_pass, table_with_clears) == CommandResult { stdout }
 }
 
-test "--from alone leaves the end open, and may have an offset" with scenarios {
+test "--from alone leaves the end open, and may have an offset" {
   stdout = """
     Window: from 2027-01-06T23:20:00.000Z
     10 lines (0 damaged), 2 pointing records, 1 fault (0 unanchored)
@@ -641,13 +544,11 @@ test "--from alone leaves the end open, and may have an offset" with scenarios {
     none
 
     """
-  with_tool(() => {
-    expect run_command("--from 2027-01-07T01:20:00+02:00 passes.csv", input: night_of_passes)
-      == CommandResult { stdout }
-  })
+  expect sort_log(night_of_passes, "--from 2027-01-07T01:20:00+02:00", table_with_clears)
+    == CommandResult { stdout }
 }
 
-test "--to alone leaves the start open, and is UTC with no offset" with scenarios {
+test "--to alone leaves the start open, and is UTC with no offset" {
   stdout = """
     Window: to 2027-01-06T23:10:00.000Z
     10 lines (0 damaged), 1 pointing record, 2 faults (1 unanchored)
@@ -661,13 +562,11 @@ test "--to alone leaves the start open, and is UTC with no offset" with scenario
     2027-01-06T23:09:59.999999Z     3  D100  minor     drive fault
 
     """
-  with_tool(() => {
-    expect run_command("--to '2027-01-06 23:10:00' passes.csv", input: night_of_passes)
-      == CommandResult { stdout }
-  })
+  expect sort_log(night_of_passes, "--to '2027-01-06 23:10:00'", table_with_clears)
+    == CommandResult { stdout }
 }
 
-test "a fault with no time is in any window, and damage outside it is still named" with scenarios {
+test "a fault with no time is in any window, and damage outside it is still named" {
   input = """
     2027-01-06T23:30:00Z drive fault
     2027-01-06T23:12:01Z az drive fault
@@ -695,13 +594,11 @@ test "a fault with no time is in any window, and damage outside it is still name
     faultsort: log line 4: {bad_record}
 
     """
-  with_tool(() => {
-    expect run_command("{one_pass} passes.csv", input: input)
-      == CommandResult { exit_code: 1, stdout, stderr }
-  })
+  expect sort_log(input, one_pass, table_with_clears)
+    == CommandResult { exit_code: 1, stdout, stderr }
 }
 
-test "episodes are made from the window's faults and clears alone" with scenarios {
+test "episodes are made from the window's faults and clears alone" {
   input = """
     2027-01-06T23:09:40Z az drive fault
     2027-01-06T23:09:55Z az drive fault
@@ -726,12 +623,10 @@ test "episodes are made from the window's faults and clears alone" with scenario
     2027-01-06T23:19:50.000Z     8  E200  minor     encoder glitch       1           0   0.000s        -  189.0400  45.0020   0.0400  0.0020
 
     """
-  with_tool(() => {
-    expect run_command("--episodes {one_pass} passes.csv", input: input) == CommandResult { stdout }
-  })
+  expect sort_log(input, "--episodes {one_pass}", table_with_clears) == CommandResult { stdout }
 }
 
-test "a window with nothing in it is no error" with scenarios {
+test "a window with nothing in it is no error" {
   stdout = """
     Window: from 2027-01-06T23:15:00.250Z to 2027-01-06T23:16:00.000001Z
     10 lines (0 damaged), 0 pointing records, 0 faults (0 unanchored), 0 episodes
@@ -740,15 +635,14 @@ test "a window with nothing in it is no error" with scenarios {
     none
 
     """
-  with_tool(() => {
-    expect run_command(
-      "--episodes --from 2027-01-06T23:15:00.25Z --to 2027-01-06T23:16:00.000001Z passes.csv",
-      input: night_of_passes,
-    ) == CommandResult { stdout }
-  })
+  expect sort_log(
+    night_of_passes,
+    "--episodes --from 2027-01-06T23:15:00.25Z --to 2027-01-06T23:16:00.000001Z",
+    table_with_clears,
+  ) == CommandResult { stdout }
 }
 
-test "a fault keeps a record from just before the window, which isn't counted" with scenarios {
+test "a fault keeps a record from just before the window, which isn't counted" {
   input = """
     2027-01-06T23:09:58Z POINT cmd 170 45 0.01 0 act 169.75 45.5 0.01 0
     2027-01-06T23:10:00Z drive fault
@@ -756,53 +650,45 @@ test "a fault keeps a record from just before the window, which isn't counted" w
 
     """
   summary = "3 lines (0 damaged), 0 pointing records, 2 faults (1 unanchored)"
-  with_tool(() => {
-    faults = run_command("{one_pass} passes.csv", input: input).stdout.lines()
-    expect faults[1] == summary
-    expect faults[2..] == run_command("passes.csv", input: input).stdout.lines()[1..]
+  faults = sort_log(input, one_pass, table_with_clears).stdout.lines()
+  expect faults[1] == summary
+  expect faults[2..] == sort_log(input, phrases: table_with_clears).stdout.lines()[1..]
 
-    episodes = run_command("--episodes {one_pass} passes.csv", input: input).stdout.lines()
-    expect episodes[1] == "{summary}, 1 episode"
-    expect episodes[5..].map(row => phrases.single_spaced(row)) == [
-      "2027-01-06T23:10:00.000Z 2 D100 minor drive fault 2 1 0.000s - 169.7500 45.5000 -0.2500 0.5000",
-    ]
-  })
+  episodes = sort_log(input, "--episodes {one_pass}", table_with_clears).stdout.lines()
+  expect episodes[1] == "{summary}, 1 episode"
+  expect episodes[5..].map(row => phrases.single_spaced(row)) == [
+    "2027-01-06T23:10:00.000Z 2 D100 minor drive fault 2 1 0.000s - 169.7500 45.5000 -0.2500 0.5000",
+  ]
 }
 
-test "a window's time that isn't like a log line's gives the exit code 2" with scenarios {
+test "a window's time that isn't like a log line's gives the exit code 2" {
   option = each("--from", "--to")
   text = each("23:10:00", "2027-01-06", "", "2027-01-06 23:10:00 +0200", "2027-01-06T23:10:00Z x")
-  with_tool(() => {
-    run = run_command("{option} '{text}' passes.csv", input: night_of_passes)
-    expect run.exit_code == 2 and run.stdout == "" and run.stderr.contains(option)
-  })
+  run = sort_log(night_of_passes, "{option} '{text}'", table_with_clears)
+  expect run.exit_code == 2 and run.stdout == "" and run.stderr.contains(option)
 }
 
-test "a --from that isn't earlier than --to gives the exit code 2" with scenarios {
+test "a --from that isn't earlier than --to gives the exit code 2" {
   (from, to) = each(
     ("2027-01-07T01:10:00+02:00", "2027-01-06T23:10:00Z"),
     ("2027-01-06T23:10:00.000001Z", "2027-01-06T23:10:00Z"),
     ("2027-01-06T23:10:00.0000001Z", "2027-01-06T23:10:00.0000009Z"),
   )
   stderr = "faultsort: --from has to be earlier than --to (see --help)\n"
-  with_tool(() => {
-    expect run_command("--from {from} --to {to} passes.csv", input: night_of_passes)
-      == CommandResult { exit_code: 2, stderr }
-  })
+  expect sort_log(night_of_passes, "--from {from} --to {to}", table_with_clears)
+    == CommandResult { exit_code: 2, stderr }
 }
 
-test "the last --from and the last --to count" with scenarios {
+test "the last --from and the last --to count" {
   earlier = "--from 2027-01-08T00:00:00Z --to 2027-01-05T00:00:00Z"
-  with_tool(() => {
-    expect run_command("{earlier} {one_pass} passes.csv", input: night_of_passes)
-      == run_command("{one_pass} passes.csv", input: night_of_passes)
-  })
+  expect sort_log(night_of_passes, "{earlier} {one_pass}", table_with_clears)
+    == sort_log(night_of_passes, one_pass, table_with_clears)
 }
 
 const zeroed_block = "it holds a NUL, so part of the log may be lost"
 
 // A power cut leaves these.
-test "a zeroed block is named, and a fault after it doesn't get the time before it" with scenarios {
+test "a zeroed block is named, and a fault after it doesn't get the time before it" {
   zeros = "\0".repeat(each(1, 64, 4096))
   input = """
     2027-01-06T23:00:00Z POINT cmd 1 2 0 0 act 1.5 2.5 0 0
@@ -830,13 +716,10 @@ test "a zeroed block is named, and a fault after it doesn't get the time before 
     faultsort: log line 4: {zeroed_block}
 
     """
-  with_tool(() => {
-    expect run_command("phrases.csv", input: input)
-      == CommandResult { exit_code: 1, stdout, stderr }
-  })
+  expect sort_log(input) == CommandResult { exit_code: 1, stdout, stderr }
 }
 
-test "after a zeroed block, a clear does nothing and a fault is in any window" with scenarios {
+test "after a zeroed block, a clear does nothing and a fault is in any window" {
   zeros = "\0".repeat(32)
   input = """
     2027-01-06T23:00:00Z POINT cmd 1 2 0 0 act 1.5 2.5 0 0
@@ -856,13 +739,11 @@ test "after a zeroed block, a clear does nothing and a fault is in any window" w
 
     """
   stderr = [3, 4].map(line => "faultsort: log line {line}: {zeroed_block}\n").join("")
-  with_tool(() => {
-    expect run_command("--episodes --to 2027-01-06T23:10:00Z passes.csv", input: input)
-      == CommandResult { exit_code: 1, stdout, stderr }
-  })
+  expect sort_log(input, "--episodes --to 2027-01-06T23:10:00Z", table_with_clears)
+    == CommandResult { exit_code: 1, stdout, stderr }
 }
 
-test "an offset after a space isn't read as UTC when punctuation follows it" with scenarios {
+test "an offset after a space isn't read as UTC when punctuation follows it" {
   input = """
     2027-01-06T23:00:00Z POINT cmd 1 2 0 0 act 1.5 2.5 0 0
     2027-01-06 23:00:01 +0200: az drive fault
@@ -892,13 +773,10 @@ test "an offset after a space isn't read as UTC when punctuation follows it" wit
   stderr = [2, 3, 4]
     .map(line => "faultsort: log line {line}: no time can be read at the start of the line\n")
     .join("")
-  with_tool(() => {
-    expect run_command("phrases.csv", input: input)
-      == CommandResult { exit_code: 1, stdout, stderr }
-  })
+  expect sort_log(input) == CommandResult { exit_code: 1, stdout, stderr }
 }
 
-test "an unseen character in the table or the log hides no fault and no record" with scenarios {
+test "an unseen character in the table or the log hides no fault and no record" {
   table_text = """
     code,severity,phrase
     D100,minor,drive fault
@@ -926,25 +804,20 @@ test "an unseen character in the table or the log hides no fault and no record" 
     none
 
     """
-  with_tool(() => {
-    write_file("pasted.csv", table_text)
-    expect run_command("pasted.csv", input: input) == CommandResult { stdout }
-  })
+  expect sort_log(input, phrases: table_text) == CommandResult { stdout }
 }
 
-test "an unseen character may be at any byte of a line, even in another" with scenarios {
+test "an unseen character may be at any byte of a line, even in another" {
   log = "\u{feff}2027-01-06T23:14:05Z az\u{a0}dr\u{ad}ive fault\r\n\r\n".bytes
   unseen = each("\u{ad}", "\u{200b}", "\u{200e}", "\u{200f}", "\u{2060}", "\u{feff}")
-  with_tool(() => {
-    expected = run_command("phrases.csv", input: log)
-    expect expected.exit_code == 0 and expected.stdout.contains("D110")
-    for at in 0..log.size {
-      expect run_command("phrases.csv", input: concat([log[..at], unseen, log[at..]])) == expected
-    }
-  })
+  expected = sort_log(log)
+  expect expected.exit_code == 0 and expected.stdout.contains("D110")
+  for at in 0..log.size {
+    expect sort_log(concat([log[..at], unseen, log[at..]])) == expected
+  }
 }
 
-test "an event may quote a time after a dash, a curly quote or an arrow" with scenarios {
+test "an event may quote a time after a dash, a curly quote or an arrow" {
   input = """
     2027-01-06T23:00:00Z POINT cmd 1 2 0 0 act 1.5 2.5 0 0
     2027-01-06T23:00:01Z pass 2027-01-06T22:55:00Z–2027-01-06T23:10:00Z aborted: az drive fault
@@ -965,12 +838,10 @@ test "an event may quote a time after a dash, a curly quote or an arrow" with sc
 
     """
   window = "--from 2027-01-06T22:55:00Z --to 2027-01-06T23:10:00Z"
-  with_tool(() => {
-    expect run_command("{window} phrases.csv", input: input) == CommandResult { stdout }
-  })
+  expect sort_log(input, window) == CommandResult { stdout }
 }
 
-test "a time after an accented letter or a garbled character starts a line" with scenarios {
+test "a time after an accented letter or a garbled character starts a line" {
   input = """
     2027-01-06T23:00:00Z POINT cmd 1 2 0 0 act 1.5 2.5 0 0
     2027-01-06T23:00:01Z drive fault, frein serré2027-01-06T23:10:00Z encoder glitch
@@ -995,13 +866,10 @@ test "a time after an accented letter or a garbled character starts a line" with
     faultsort: log line 3: another line has run into it, so no pointing record in it is used
 
     """
-  with_tool(() => {
-    expect run_command("phrases.csv", input: input)
-      == CommandResult { exit_code: 1, stdout, stderr }
-  })
+  expect sort_log(input) == CommandResult { exit_code: 1, stdout, stderr }
 }
 
-test "a table's other columns may share a name, but its own may not" with scenarios {
+test "a table's other columns may share a name, but its own may not" {
   input = """
     2027-01-06T23:00:00Z POINT cmd 1 2 0 0 act 1.5 2.5 0 0
     2027-01-06T23:00:01Z drive fault
@@ -1019,17 +887,13 @@ test "a table's other columns may share a name, but its own may not" with scenar
 
     """
   stderr = "faultsort: phrase table: two columns have the same name, on line 1\n"
-  with_tool(() => {
-    write_file(
-      "notes.csv",
-      "notes,code,severity,phrase,notes,Notes\na,D100,minor,drive fault,b,c\n",
-    )
-    expect run_command("notes.csv", input: input) == CommandResult { stdout }
+  expect sort_log(
+    input,
+    phrases: "notes,code,severity,phrase,notes,Notes\na,D100,minor,drive fault,b,c\n",
+  ) == CommandResult { stdout }
 
-    write_file(
-      "bad.csv",
-      "code,severity,phrase,notes,notes,Phrase\nD100,minor,drive fault,a,b,encoder glitch\n",
-    )
-    expect run_command("bad.csv", input: input) == CommandResult { exit_code: 2, stderr }
-  })
+  expect sort_log(
+    input,
+    phrases: "code,severity,phrase,notes,notes,Phrase\nD100,minor,drive fault,a,b,encoder glitch\n",
+  ) == CommandResult { exit_code: 2, stderr }
 }
