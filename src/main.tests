@@ -1,13 +1,14 @@
 // These tests run the real main on a simulated machine.
-import server/scenarios { CommandResult, run_command, start_command, write_file }
+import server/scenarios { run_command, start_command, write_file }
 import ./end_to_end/tool {
-  sample_log, sample_phrases, sample_report, sort_log, table_with_clears, with_tool,
+  clean_run, damaged_run, episodes_report, faults_report, refused_run, sample_log, sample_phrases,
+  sample_report, sort_log, table_with_clears, with_tool,
 }
 
 with scenarios
 
 test "the sample night, from a file or from standard input" {
-  expected = CommandResult { stdout: sample_report.utf8_lossy() }
+  expected = clean_run(sample_report)
   with_tool(() => {
     expect run_command("phrases.csv night.log") == expected
     expect run_command("phrases.csv", input: sample_log.utf8_lossy()) == expected
@@ -17,52 +18,32 @@ test "the sample night, from a file or from standard input" {
 }
 
 test "an empty log has no faults" {
-  stdout = """
-    0 lines (0 damaged), 0 pointing records, 0 faults (0 unanchored)
-
-    Anchored faults (errors are actual minus commanded, in deg and deg/s)
-    none
-
-    Unanchored faults (no pointing record in the 2s before)
-    none
-
-    """
-  expect sort_log("") == CommandResult { stdout }
+  summary = "0 lines (0 damaged), 0 pointing records, 0 faults (0 unanchored)"
+  stdout = faults_report(summary)
+  expect sort_log("") == clean_run(stdout)
 }
 
 test "damaged lines are named, the report is still made, and the exit code is 1" {
   input = "2027-01-06T23:00:00Z POINT cmd 1 2\n00:01Z az drive fault\n"
-  stdout = """
-    2 lines (2 damaged), 0 pointing records, 1 fault (1 unanchored)
-
-    Anchored faults (errors are actual minus commanded, in deg and deg/s)
-    none
-
-    Unanchored faults (no pointing record in the 2s before)
+  summary = "2 lines (2 damaged), 0 pointing records, 1 fault (1 unanchored)"
+  unanchored = """
     time     line  code  severity  phrase
     unknown     2  D110  major     az drive fault
-
     """
-  stderr = """
-    faultsort: log line 1: not used as a pointing record: expected TIME POINT cmd, 4 numbers, act, 4 numbers
-    faultsort: log line 2: no time can be read at the start of the line
-
-    """
-  expect sort_log(input) == CommandResult { exit_code: 1, stdout, stderr }
+  stdout = faults_report(summary, unanchored: unanchored)
+  expect sort_log(input) == damaged_run(stdout, [(1, :bad_record), (2, :no_time)])
 }
 
 test "input that can't be used gives no report, and the exit code is 2" {
   with_tool(() => {
-    missing = CommandResult { exit_code: 2, stderr: "faultsort: \"x\": no such file or folder\n" }
+    missing = refused_run("\"x\": no such file or folder")
     expect run_command("x night.log") == missing
     expect run_command("phrases.csv x") == missing
     expect run_command("").exit_code == 2
 
     write_file("twice.csv", "code,severity,phrase\nA,minor,stall\nB,major,Stall\n")
-    expect run_command("twice.csv night.log") == CommandResult {
-      exit_code: 2,
-      stderr: "faultsort: phrase table: line 3: this phrase is already on line 2\n",
-    }
+    expect run_command("twice.csv night.log")
+      == refused_run("phrase table: line 3: this phrase is already on line 2")
   })
 }
 
@@ -76,14 +57,13 @@ test "a reader that goes away ends the tool with 141" {
 
 test "a last line needs no ending, and a byte-order mark isn't damage" {
   input = "\u{feff}{sample_log.utf8_lossy().trim_end()}"
-  expect sort_log(input) == CommandResult { stdout: sample_report.utf8_lossy() }
+  expect sort_log(input) == clean_run(sample_report)
 }
 
 test "a byte that isn't ASCII after a date damages only its own line" {
   input = concat([sample_log, "2027-01-06é23:14:31Z drive fault\n"])
   run = sort_log(input)
-  expect run.exit_code == 1
-  expect run.stderr == "faultsort: log line 8: no time can be read at the start of the line\n"
+  expect run == damaged_run(run.stdout, [(8, :no_time)])
   expect run.stdout.lines()[0] == "8 lines (1 damaged), 3 pointing records, 5 faults (2 unanchored)"
 }
 
@@ -97,8 +77,7 @@ test "a table that's refused says why" {
       "line 2: counts_as has to be fault, clear, ignore or blank",
     ),
   )
-  expect sort_log(sample_log, phrases: table_text)
-    == CommandResult { exit_code: 2, stderr: "faultsort: phrase table: {why}\n" }
+  expect sort_log(sample_log, phrases: table_text) == refused_run("phrase table: {why}")
 }
 
 // This is what `cat a.log b.log` gives if a.log has no last line ending.
@@ -107,26 +86,22 @@ test "lines that ran together keep their own faults and times, and are named" {
     2027-01-06T23:00:00Z POINT cmd 1 2 3 4 act 1 2 3 4
     2027-01-06T23:00:01Z encoder glitch2027-01-06T23:00:40Z az drive fault
     """
-  stdout = """
-    2 lines (1 damaged), 1 pointing record, 2 faults (1 unanchored)
-
-    Anchored faults (errors are actual minus commanded, in deg and deg/s)
+  summary = "2 lines (1 damaged), 1 pointing record, 2 faults (1 unanchored)"
+  anchored = """
     time                      line  code  severity  phrase          record     age      az      el  az_err  el_err  az_rate_err  el_rate_err
     2027-01-06T23:00:01.000Z     2  E200  minor     encoder glitch       1  1.000s  1.0000  2.0000  0.0000  0.0000     0.000000     0.000000
-
-    Unanchored faults (no pointing record in the 2s before)
+    """
+  unanchored = """
     time                      line  code  severity  phrase
     2027-01-06T23:00:40.000Z     2  D110  major     az drive fault
-
     """
-  stderr =
-    "faultsort: log line 2: another line has run into it, so no pointing record in it is used\n"
-  expect sort_log(input) == CommandResult { exit_code: 1, stdout, stderr }
+  stdout = faults_report(summary, anchored, unanchored)
+  expect sort_log(input) == damaged_run(stdout, [(2, :run_on)])
 }
 
 // Text that's pasted from a manual or a web page often has these.
 test "a no-break space in the table or the log doesn't hide a fault" {
-  expected = CommandResult { stdout: sample_report.utf8_lossy() }
+  expected = clean_run(sample_report)
   expect sort_log(sample_log, phrases: sample_phrases.replace("latched", "latched\u{a0}"))
     == expected
   expect sort_log(sample_log.replace(" ", "\u{a0}")) == expected
@@ -143,19 +118,14 @@ test "color codes hide no fault and no record, and a line of them is blank" {
     {esc}[2m2027-01-06T23:14:06Z{esc}[m {esc}[1;33mencoder gl{esc}[38:5:196m{esc}[Kitch
 
     """
-  stdout = """
-    4 lines (0 damaged), 1 pointing record, 2 faults (0 unanchored)
-
-    Anchored faults (errors are actual minus commanded, in deg and deg/s)
+  summary = "4 lines (0 damaged), 1 pointing record, 2 faults (0 unanchored)"
+  anchored = """
     time                      line  code  severity  phrase          record     age        az       el   az_err  el_err  az_rate_err  el_rate_err
     2027-01-06T23:14:05.400Z     2  D110  major     az drive fault       1  0.400s  181.2380  45.1010  -0.0120  0.0010    -0.011900    -0.000100
     2027-01-06T23:14:06.000Z     4  E200  minor     encoder glitch       1  1.000s  181.2380  45.1010  -0.0120  0.0010    -0.011900    -0.000100
-
-    Unanchored faults (no pointing record in the 2s before)
-    none
-
     """
-  expect sort_log(input) == CommandResult { stdout }
+  stdout = faults_report(summary, anchored)
+  expect sort_log(input) == clean_run(stdout)
 }
 
 test "a line with any other ESC is named once, and its fault keeps its time" {
@@ -164,20 +134,13 @@ test "a line with any other ESC is named once, and its fault keeps its time" {
     2027-01-06T23:14:05.5Z {esc}[2J {esc}[31mel drive fault{esc}[0m {esc}[3
 
     """
-  stdout = """
-    2 lines (1 damaged), 1 pointing record, 1 fault (0 unanchored)
-
-    Anchored faults (errors are actual minus commanded, in deg and deg/s)
+  summary = "2 lines (1 damaged), 1 pointing record, 1 fault (0 unanchored)"
+  anchored = """
     time                      line  code  severity  phrase          record     age        az       el   az_err  el_err  az_rate_err  el_rate_err
     2027-01-06T23:14:05.500Z     2  D120  major     el drive fault       1  0.500s  181.2380  45.1010  -0.0120  0.0010    -0.011900    -0.000100
-
-    Unanchored faults (no pointing record in the 2s before)
-    none
-
     """
-  stderr =
-    "faultsort: log line 2: it has an ESC that doesn't start a color code, and may hide a fault\n"
-  expect sort_log(input) == CommandResult { exit_code: 1, stdout, stderr }
+  stdout = faults_report(summary, anchored)
+  expect sort_log(input) == damaged_run(stdout, [(2, :stray_esc)])
 }
 
 test "a color code may be at any byte of a line, even in a byte-order mark" {
@@ -189,9 +152,6 @@ test "a color code may be at any byte of a line, even in a byte-order mark" {
   }
 }
 
-const bad_record =
-  "not used as a pointing record: expected TIME POINT cmd, 4 numbers, act, 4 numbers"
-
 test "a record whose word POINT is garbled is named, and still searched" {
   input = """
     2027-01-06T23:14:04Z POINT cmd 181.25 45.1 0.015 -0.002 act 181.238 45.101 0.0031 -0.0021
@@ -201,20 +161,15 @@ test "a record whose word POINT is garbled is named, and still searched" {
     2027-01-06T23:14:05.4Z az drive fault
 
     """
-  stdout = """
-    5 lines (3 damaged), 1 pointing record, 2 faults (0 unanchored)
-
-    Anchored faults (errors are actual minus commanded, in deg and deg/s)
+  summary = "5 lines (3 damaged), 1 pointing record, 2 faults (0 unanchored)"
+  anchored = """
     time                      line  code  severity  phrase          record     age        az       el   az_err  el_err  az_rate_err  el_rate_err
     2027-01-06T23:14:05.200Z     4  E200  minor     encoder glitch       1  1.200s  181.2380  45.1010  -0.0120  0.0010    -0.011900    -0.000100
     2027-01-06T23:14:05.400Z     5  D110  major     az drive fault       1  1.400s  181.2380  45.1010  -0.0120  0.0010    -0.011900    -0.000100
-
-    Unanchored faults (no pointing record in the 2s before)
-    none
-
     """
-  stderr = [2, 3, 4].map(line => "faultsort: log line {line}: {bad_record}\n").join("")
-  expect sort_log(input) == CommandResult { exit_code: 1, stdout, stderr }
+  stdout = faults_report(summary, anchored)
+  expect sort_log(input)
+    == damaged_run(stdout, [(2, :bad_record), (3, :bad_record), (4, :bad_record)])
 }
 
 test "a table whose rows were joined by two stray quotes is refused" {
@@ -229,7 +184,7 @@ test "a table whose rows were joined by two stray quotes is refused" {
     ),
   )
   expect sort_log("2027-01-06T23:14:04Z drive fault\n", phrases: "code,severity,phrase\n{rows}")
-    == CommandResult { exit_code: 2, stderr: "faultsort: phrase table: {why}\n" }
+    == refused_run("phrase table: {why}")
 }
 
 test "a table's other columns may hold line breaks" {
@@ -240,20 +195,15 @@ test "a table's other columns may hold line breaks" {
     E200,minor,encoder glitch,
 
     """
-  stdout = """
-    1 line (0 damaged), 0 pointing records, 2 faults (2 unanchored)
-
-    Anchored faults (errors are actual minus commanded, in deg and deg/s)
-    none
-
-    Unanchored faults (no pointing record in the 2s before)
+  summary = "1 line (0 damaged), 0 pointing records, 2 faults (2 unanchored)"
+  unanchored = """
     time                      line  code  severity  phrase
     2027-01-06T23:14:04.000Z     1  D100  minor     drive fault
     2027-01-06T23:14:04.000Z     1  E200  minor     encoder glitch
-
     """
+  stdout = faults_report(summary, unanchored: unanchored)
   expect sort_log("2027-01-06T23:14:04Z drive fault, encoder glitch\n", phrases: table_text)
-    == CommandResult { stdout }
+    == clean_run(stdout)
 }
 
 test "an event that has SETPOINT cmd, or act among too few numbers, isn't damaged" {
@@ -263,18 +213,13 @@ test "an event that has SETPOINT cmd, or act among too few numbers, isn't damage
     2027-01-06T23:14:05Z axes 1 2 3 act 4 5 6 7
 
     """
-  stdout = """
-    3 lines (0 damaged), 1 pointing record, 1 fault (0 unanchored)
-
-    Anchored faults (errors are actual minus commanded, in deg and deg/s)
+  summary = "3 lines (0 damaged), 1 pointing record, 1 fault (0 unanchored)"
+  anchored = """
     time                      line  code  severity  phrase       record     age        az       el   az_err  el_err  az_rate_err  el_rate_err
     2027-01-06T23:14:04.500Z     2  D100  minor     drive fault       1  0.500s  181.2380  45.1010  -0.0120  0.0010    -0.011900    -0.000100
-
-    Unanchored faults (no pointing record in the 2s before)
-    none
-
     """
-  expect sort_log(input) == CommandResult { stdout }
+  stdout = faults_report(summary, anchored)
+  expect sort_log(input) == clean_run(stdout)
 }
 
 test "POINT as the first word, or POINT cmd after a space, marks a record" {
@@ -283,19 +228,13 @@ test "POINT as the first word, or POINT cmd after a space, marks a record" {
     2027-01-06T23:14:05Z ACU: POINT cmd 181.25 drive fault
 
     """
-  stdout = """
-    2 lines (2 damaged), 0 pointing records, 1 fault (1 unanchored)
-
-    Anchored faults (errors are actual minus commanded, in deg and deg/s)
-    none
-
-    Unanchored faults (no pointing record in the 2s before)
+  summary = "2 lines (2 damaged), 0 pointing records, 1 fault (1 unanchored)"
+  unanchored = """
     time                      line  code  severity  phrase
     2027-01-06T23:14:05.000Z     2  D100  minor     drive fault
-
     """
-  stderr = [1, 2].map(line => "faultsort: log line {line}: {bad_record}\n").join("")
-  expect sort_log(input) == CommandResult { exit_code: 1, stdout, stderr }
+  stdout = faults_report(summary, unanchored: unanchored)
+  expect sort_log(input) == damaged_run(stdout, [(1, :bad_record), (2, :bad_record)])
 }
 
 const night_with_clears = """
@@ -312,22 +251,20 @@ const night_with_clears = """
   """
 
 test "clears and harmless phrases hide the faults in them, and aren't listed" {
-  stdout = """
-    9 lines (0 damaged), 2 pointing records, 5 faults (2 unanchored)
-
-    Anchored faults (errors are actual minus commanded, in deg and deg/s)
+  summary = "9 lines (0 damaged), 2 pointing records, 5 faults (2 unanchored)"
+  anchored = """
     time                      line  code  severity  phrase                  record     age        az       el   az_err  el_err  az_rate_err  el_rate_err
     2027-01-06T23:00:01.400Z     3  D110  major     az drive fault               2  0.400s  181.2000  45.1100  -0.0500  0.0100     0.000000     0.000000
     2027-01-06T23:00:02.100Z     5  E200  minor     encoder glitch               4  0.100s  181.2500  45.2050  -0.2500  0.0050     0.000000     0.000000
     2027-01-06T23:00:02.500Z     6  D110  critical  az drive fault latched       4  0.500s  181.2500  45.2050  -0.2500  0.0050     0.000000     0.000000
-
-    Unanchored faults (no pointing record in the 2s before)
+    """
+  unanchored = """
     time                      line  code  severity  phrase
     2027-01-06T23:00:09.000Z     7  D110  major     az drive fault
     2027-01-06T23:06:00.000Z     9  D100  minor     drive fault
-
     """
-  expect sort_log(night_with_clears, phrases: table_with_clears) == CommandResult { stdout }
+  stdout = faults_report(summary, anchored, unanchored)
+  expect sort_log(night_with_clears, phrases: table_with_clears) == clean_run(stdout)
 }
 
 test "a clear whose code has no fault row refuses the table" {
@@ -339,23 +276,20 @@ test "a clear whose code has no fault row refuses the table" {
     E200,minor,encoder glitch,
 
     """
-  stderr = "faultsort: phrase table: line 4: this clear's code has no fault row\n"
   expect sort_log("2027-01-06T23:00:00.000Z encoder glitch\n", phrases: table_text)
-    == CommandResult { exit_code: 2, stderr }
+    == refused_run("phrase table: line 4: this clear's code has no fault row")
 }
 
 test "--episodes gives a row for each incident" {
-  stdout = """
-    9 lines (0 damaged), 2 pointing records, 5 faults (2 unanchored), 3 episodes
-
-    Episodes (gap 30s; errors are the worst, actual minus commanded, in deg)
+  summary = "9 lines (0 damaged), 2 pointing records, 5 faults (2 unanchored), 3 episodes"
+  episodes = """
     time                      line  code  severity        phrase          faults  unanchored    span   cleared        az       el   az_err  el_err
     2027-01-06T23:00:01.400Z     3  D110  major/critical  az drive fault       3           1  7.600s  300.000s  181.2000  45.1100  -0.2500  0.0100
     2027-01-06T23:00:02.100Z     5  E200  minor           encoder glitch       1           0  0.000s         -  181.2500  45.2050  -0.2500  0.0050
     2027-01-06T23:06:00.000Z     9  D100  minor           drive fault          1           1  0.000s         -         -        -        -       -
-
     """
-  expect sort_log(night_with_clears, "--episodes", table_with_clears) == CommandResult { stdout }
+  stdout = episodes_report(summary, episodes)
+  expect sort_log(night_with_clears, "--episodes", table_with_clears) == clean_run(stdout)
 }
 
 test "the gap is 30 seconds from the fault before, wherever that is in the log" {
@@ -367,17 +301,15 @@ test "the gap is 30 seconds from the fault before, wherever that is in the log" 
     2027-01-06T23:01:30.000001Z drive fault
 
     """
-  stdout = """
-    5 lines (0 damaged), 0 pointing records, 5 faults (5 unanchored), 3 episodes
-
-    Episodes (gap 30s; errors are the worst, actual minus commanded, in deg)
+  summary = "5 lines (0 damaged), 0 pointing records, 5 faults (5 unanchored), 3 episodes"
+  episodes = """
     time                         line  code  severity  phrase          faults  unanchored     span  cleared  az  el  az_err  el_err
     2027-01-06T23:00:00.000Z        2  D100  minor     drive fault          3           3  60.000s        -   -   -       -       -
     2027-01-06T23:00:10.000Z        3  E200  minor     encoder glitch       1           1   0.000s        -   -   -       -       -
     2027-01-06T23:01:30.000001Z     5  D100  minor     drive fault          1           1   0.000s        -   -   -       -       -
-
     """
-  expect sort_log(input, "--episodes") == CommandResult { stdout }
+  stdout = episodes_report(summary, episodes)
+  expect sort_log(input, "--episodes") == clean_run(stdout)
 }
 
 test "a clear ends its code's latest episode, even within a line" {
@@ -394,10 +326,8 @@ test "a clear ends its code's latest episode, even within a line" {
     encoder ok
 
     """
-  stdout = """
-    10 lines (2 damaged), 0 pointing records, 7 faults (7 unanchored), 6 episodes
-
-    Episodes (gap 5s; errors are the worst, actual minus commanded, in deg)
+  summary = "10 lines (2 damaged), 0 pointing records, 7 faults (7 unanchored), 6 episodes"
+  episodes = """
     time                      line  code  severity  phrase          faults  unanchored    span  cleared  az  el  az_err  el_err
     2027-01-06T23:00:01.000Z     2  D110  major     az drive fault       1           1  0.000s   0.000s   -   -       -       -
     2027-01-06T23:00:01.000Z     2  D110  major     az drive fault       2           2  2.000s        -   -   -       -       -
@@ -405,13 +335,10 @@ test "a clear ends its code's latest episode, even within a line" {
     2027-01-06T23:00:56.000Z     8  E200  minor     encoder glitch       1           1  0.000s        -   -   -       -       -
     unknown                      9  E200  minor     encoder glitch       1           1       -        -   -   -       -       -
     unknown                      9  E200  minor     encoder glitch       1           1       -        -   -   -       -       -
-
     """
-  stderr = [9, 10]
-    .map(line => "faultsort: log line {line}: no time can be read at the start of the line\n")
-    .join("")
+  stdout = episodes_report(summary, episodes, gap: 5)
   expect sort_log(input, "--episodes --gap 5", table_with_clears)
-    == CommandResult { exit_code: 1, stdout, stderr }
+    == damaged_run(stdout, [(9, :no_time), (10, :no_time)])
 }
 
 test "an episode has its first anchored position, and its worst errors" {
@@ -430,16 +357,14 @@ test "an episode has its first anchored position, and its worst errors" {
     2027-01-06T23:02:01.000Z el drive fault
 
     """
-  stdout = """
-    12 lines (0 damaged), 6 pointing records, 6 faults (1 unanchored), 2 episodes
-
-    Episodes (gap 30s; errors are the worst, actual minus commanded, in deg)
+  summary = "12 lines (0 damaged), 6 pointing records, 6 faults (1 unanchored), 2 episodes"
+  episodes = """
     time                      line  code  severity  phrase          faults  unanchored    span  cleared        az       el     az_err   el_err
     2027-01-06T23:00:00.000Z     1  D120  major     el drive fault       4           1  6.000s        -  359.9375  30.5000    -0.2500   0.5000
     2027-01-06T23:02:00.000Z    10  D120  major     el drive fault       2           0  1.000s        -    0.2500  30.0000  -359.5000  -0.1250
-
     """
-  expect sort_log(input, "--episodes") == CommandResult { stdout }
+  stdout = episodes_report(summary, episodes)
+  expect sort_log(input, "--episodes") == clean_run(stdout)
 }
 
 test "a night with no faults has no episodes" {
@@ -448,14 +373,9 @@ test "a night with no faults has no episodes" {
     2027-01-06T23:00:01.000Z encoder ok
 
     """
-  stdout = """
-    2 lines (0 damaged), 0 pointing records, 0 faults (0 unanchored), 0 episodes
-
-    Episodes (gap 0s; errors are the worst, actual minus commanded, in deg)
-    none
-
-    """
-  expect sort_log(input, "--episodes --gap 0", table_with_clears) == CommandResult { stdout }
+  summary = "2 lines (0 damaged), 0 pointing records, 0 faults (0 unanchored), 0 episodes"
+  stdout = episodes_report(summary, gap: 0)
+  expect sort_log(input, "--episodes --gap 0", table_with_clears) == clean_run(stdout)
 }
 
 test "the gap may be a whole day, and the title gives it in seconds" {
@@ -514,56 +434,53 @@ const night_of_passes = """
 const one_pass = "--from 2027-01-06T23:10:00Z --to 2027-01-06T23:20:00Z"
 
 test "a window includes --from and excludes --to, to the microsecond" {
-  stdout = """
+  summary = """
     Window: from 2027-01-06T23:10:00.000Z to 2027-01-06T23:20:00.000Z
     10 lines (0 damaged), 1 pointing record, 3 faults (2 unanchored)
-
-    Anchored faults (errors are actual minus commanded, in deg and deg/s)
+    """
+  anchored = """
     time                      line  code  severity  phrase          record     age        az       el   az_err  el_err  az_rate_err  el_rate_err
     2027-01-06T23:14:05.400Z     6  D110  major     az drive fault       5  0.400s  181.2380  45.0020  -0.0120  0.0020     0.000000     0.000000
-
-    Unanchored faults (no pointing record in the 2s before)
+    """
+  unanchored = """
     time                         line  code  severity  phrase
     2027-01-06T23:10:00.000Z        4  D110  major     az drive fault
     2027-01-06T23:19:59.999999Z     7  E200  minor     encoder glitch
-
     """
-  expect sort_log(night_of_passes, one_pass, table_with_clears) == CommandResult { stdout }
+  stdout = faults_report(summary, anchored, unanchored)
+  expect sort_log(night_of_passes, one_pass, table_with_clears) == clean_run(stdout)
 }
 
 test "--from alone leaves the end open, and may have an offset" {
-  stdout = """
+  summary = """
     Window: from 2027-01-06T23:20:00.000Z
     10 lines (0 damaged), 2 pointing records, 1 fault (0 unanchored)
-
-    Anchored faults (errors are actual minus commanded, in deg and deg/s)
+    """
+  anchored = """
     time                      line  code  severity  phrase       record     age        az       el  az_err  el_err  az_rate_err  el_rate_err
     2027-01-06T23:20:00.000Z     9  D100  minor     drive fault       8  0.000s  190.0200  45.0020  0.0200  0.0020     0.000000     0.000000
-
-    Unanchored faults (no pointing record in the 2s before)
-    none
-
     """
+  stdout = faults_report(summary, anchored)
   expect sort_log(night_of_passes, "--from 2027-01-07T01:20:00+02:00", table_with_clears)
-    == CommandResult { stdout }
+    == clean_run(stdout)
 }
 
 test "--to alone leaves the start open, and is UTC with no offset" {
-  stdout = """
+  summary = """
     Window: to 2027-01-06T23:10:00.000Z
     10 lines (0 damaged), 1 pointing record, 2 faults (1 unanchored)
-
-    Anchored faults (errors are actual minus commanded, in deg and deg/s)
+    """
+  anchored = """
     time                      line  code  severity  phrase          record     age        az       el   az_err  el_err  az_rate_err  el_rate_err
     2027-01-06T23:05:00.500Z     2  E200  minor     encoder glitch       1  0.500s  169.9900  45.0020  -0.0100  0.0020     0.000000     0.000000
-
-    Unanchored faults (no pointing record in the 2s before)
+    """
+  unanchored = """
     time                         line  code  severity  phrase
     2027-01-06T23:09:59.999999Z     3  D100  minor     drive fault
-
     """
+  stdout = faults_report(summary, anchored, unanchored)
   expect sort_log(night_of_passes, "--to '2027-01-06 23:10:00'", table_with_clears)
-    == CommandResult { stdout }
+    == clean_run(stdout)
 }
 
 test "a fault with no time is in any window, and damage outside it is still named" {
@@ -576,26 +493,21 @@ test "a fault with no time is in any window, and damage outside it is still name
     2027-01-06T23:40:00Z POINT cmd 200 45 0.01 0 act 200 45.002 0.01 0
 
     """
-  stdout = """
+  summary = """
     Window: from 2027-01-06T23:10:00.000Z to 2027-01-06T23:20:00.000Z
     6 lines (2 damaged), 1 pointing record, 2 faults (1 unanchored)
-
-    Anchored faults (errors are actual minus commanded, in deg and deg/s)
+    """
+  anchored = """
     time                      line  code  severity  phrase          record     age        az       el   az_err  el_err  az_rate_err  el_rate_err
     2027-01-06T23:12:01.000Z     2  D110  major     az drive fault       5  1.000s  174.9500  45.0020  -0.0500  0.0020     0.000000     0.000000
-
-    Unanchored faults (no pointing record in the 2s before)
+    """
+  unanchored = """
     time     line  code  severity  phrase
     unknown     3  E200  minor     encoder glitch
-
     """
-  stderr = """
-    faultsort: log line 3: no time can be read at the start of the line
-    faultsort: log line 4: {bad_record}
-
-    """
+  stdout = faults_report(summary, anchored, unanchored)
   expect sort_log(input, one_pass, table_with_clears)
-    == CommandResult { exit_code: 1, stdout, stderr }
+    == damaged_run(stdout, [(3, :no_time), (4, :bad_record)])
 }
 
 test "episodes are made from the window's faults and clears alone" {
@@ -613,33 +525,27 @@ test "episodes are made from the window's faults and clears alone" {
     2027-01-06T23:20:06Z encoder glitch cleared
 
     """
-  stdout = """
+  summary = """
     Window: from 2027-01-06T23:10:00.000Z to 2027-01-06T23:20:00.000Z
     11 lines (0 damaged), 2 pointing records, 3 faults (1 unanchored), 2 episodes
-
-    Episodes (gap 30s; errors are the worst, actual minus commanded, in deg)
+    """
+  episodes = """
     time                      line  code  severity  phrase          faults  unanchored     span  cleared        az       el   az_err  el_err
     2027-01-06T23:10:10.000Z     4  D110  major     az drive fault       2           1  10.000s  15.000s  171.7500  45.0020  -0.2500  0.0020
     2027-01-06T23:19:50.000Z     8  E200  minor     encoder glitch       1           0   0.000s        -  189.0400  45.0020   0.0400  0.0020
-
     """
-  expect sort_log(input, "--episodes {one_pass}", table_with_clears) == CommandResult { stdout }
+  stdout = episodes_report(summary, episodes)
+  expect sort_log(input, "--episodes {one_pass}", table_with_clears) == clean_run(stdout)
 }
 
 test "a window with nothing in it is no error" {
-  stdout = """
+  summary = """
     Window: from 2027-01-06T23:15:00.250Z to 2027-01-06T23:16:00.000001Z
     10 lines (0 damaged), 0 pointing records, 0 faults (0 unanchored), 0 episodes
-
-    Episodes (gap 30s; errors are the worst, actual minus commanded, in deg)
-    none
-
     """
-  expect sort_log(
-    night_of_passes,
-    "--episodes --from 2027-01-06T23:15:00.25Z --to 2027-01-06T23:16:00.000001Z",
-    table_with_clears,
-  ) == CommandResult { stdout }
+  stdout = episodes_report(summary)
+  options = "--episodes --from 2027-01-06T23:15:00.25Z --to 2027-01-06T23:16:00.000001Z"
+  expect sort_log(night_of_passes, options, table_with_clears) == clean_run(stdout)
 }
 
 test "a fault keeps a record from just before the window, which isn't counted" {
@@ -674,9 +580,8 @@ test "a --from that isn't earlier than --to gives the exit code 2" {
     ("2027-01-06T23:10:00.000001Z", "2027-01-06T23:10:00Z"),
     ("2027-01-06T23:10:00.0000001Z", "2027-01-06T23:10:00.0000009Z"),
   )
-  stderr = "faultsort: --from has to be earlier than --to (see --help)\n"
   expect sort_log(night_of_passes, "--from {from} --to {to}", table_with_clears)
-    == CommandResult { exit_code: 2, stderr }
+    == refused_run("--from has to be earlier than --to (see --help)")
 }
 
 test "the last --from and the last --to count" {
@@ -684,8 +589,6 @@ test "the last --from and the last --to count" {
   expect sort_log(night_of_passes, "{earlier} {one_pass}", table_with_clears)
     == sort_log(night_of_passes, one_pass, table_with_clears)
 }
-
-const zeroed_block = "it holds a NUL, so part of the log may be lost"
 
 // A power cut leaves these.
 test "a zeroed block is named, and a fault after it doesn't get the time before it" {
@@ -696,27 +599,19 @@ test "a zeroed block is named, and a fault after it doesn't get the time before 
     2027-01-06T23:00:01.5Z ACU: tr{zeros}2027-01-06T23:00:02Z el drive fault\0 drive fault
     2027-01-06T23:00:03Z stowing{zeros}
     """
-  stdout = """
-    4 lines (3 damaged), 1 pointing record, 4 faults (2 unanchored)
-
-    Anchored faults (errors are actual minus commanded, in deg and deg/s)
+  summary = "4 lines (3 damaged), 1 pointing record, 4 faults (2 unanchored)"
+  anchored = """
     time                      line  code  severity  phrase          record     age      az      el  az_err  el_err  az_rate_err  el_rate_err
     2027-01-06T23:00:01.000Z     2  E200  minor     encoder glitch       1  1.000s  1.5000  2.5000  0.5000  0.5000     0.000000     0.000000
     2027-01-06T23:00:02.000Z     3  D120  major     el drive fault       1  2.000s  1.5000  2.5000  0.5000  0.5000     0.000000     0.000000
-
-    Unanchored faults (no pointing record in the 2s before)
+    """
+  unanchored = """
     time     line  code  severity  phrase
     unknown     2  D111  critical  az drive fault latched
     unknown     3  D100  minor     drive fault
-
     """
-  stderr = """
-    faultsort: log line 2: {zeroed_block}
-    faultsort: log line 3: another line has run into it, so no pointing record in it is used
-    faultsort: log line 4: {zeroed_block}
-
-    """
-  expect sort_log(input) == CommandResult { exit_code: 1, stdout, stderr }
+  stdout = faults_report(summary, anchored, unanchored)
+  expect sort_log(input) == damaged_run(stdout, [(2, :zeroed), (3, :run_on), (4, :zeroed)])
 }
 
 test "after a zeroed block, a clear does nothing and a fault is in any window" {
@@ -728,19 +623,18 @@ test "after a zeroed block, a clear does nothing and a fault is in any window" {
     2027-01-06T23:30:00Z ACU: tr{zeros}U: az drive fault
 
     """
-  stdout = """
+  summary = """
     Window: to 2027-01-06T23:10:00.000Z
     4 lines (2 damaged), 1 pointing record, 2 faults (1 unanchored), 2 episodes
-
-    Episodes (gap 30s; errors are the worst, actual minus commanded, in deg)
+    """
+  episodes = """
     time                      line  code  severity  phrase          faults  unanchored    span  cleared      az      el  az_err  el_err
     2027-01-06T23:00:01.000Z     2  D110  major     az drive fault       1           0  0.000s        -  1.5000  2.5000  0.5000  0.5000
     unknown                      4  D110  major     az drive fault       1           1       -        -       -       -       -       -
-
     """
-  stderr = [3, 4].map(line => "faultsort: log line {line}: {zeroed_block}\n").join("")
+  stdout = episodes_report(summary, episodes)
   expect sort_log(input, "--episodes --to 2027-01-06T23:10:00Z", table_with_clears)
-    == CommandResult { exit_code: 1, stdout, stderr }
+    == damaged_run(stdout, [(3, :zeroed), (4, :zeroed)])
 }
 
 test "an offset after a space isn't read as UTC when punctuation follows it" {
@@ -754,26 +648,21 @@ test "an offset after a space isn't read as UTC when punctuation follows it" {
     2027-01-06T23:00:02Z +0200: az drive fault latched
 
     """
-  stdout = """
-    7 lines (3 damaged), 1 pointing record, 6 faults (3 unanchored)
-
-    Anchored faults (errors are actual minus commanded, in deg and deg/s)
+  summary = "7 lines (3 damaged), 1 pointing record, 6 faults (3 unanchored)"
+  anchored = """
     time                      line  code  severity  phrase                  record     age      az      el  az_err  el_err  az_rate_err  el_rate_err
     2027-01-06T23:00:01.000Z     5  E200  minor     encoder glitch               1  1.000s  1.5000  2.5000  0.5000  0.5000     0.000000     0.000000
     2027-01-06T23:00:01.000Z     6  D100  minor     drive fault                  1  1.000s  1.5000  2.5000  0.5000  0.5000     0.000000     0.000000
     2027-01-06T23:00:02.000Z     7  D111  critical  az drive fault latched       1  2.000s  1.5000  2.5000  0.5000  0.5000     0.000000     0.000000
-
-    Unanchored faults (no pointing record in the 2s before)
+    """
+  unanchored = """
     time     line  code  severity  phrase
     unknown     2  D110  major     az drive fault
     unknown     3  D120  major     el drive fault
     unknown     4  D100  minor     drive fault
-
     """
-  stderr = [2, 3, 4]
-    .map(line => "faultsort: log line {line}: no time can be read at the start of the line\n")
-    .join("")
-  expect sort_log(input) == CommandResult { exit_code: 1, stdout, stderr }
+  stdout = faults_report(summary, anchored, unanchored)
+  expect sort_log(input) == damaged_run(stdout, [(2, :no_time), (3, :no_time), (4, :no_time)])
 }
 
 test "an unseen character in the table or the log hides no fault and no record" {
@@ -792,19 +681,14 @@ test "an unseen character in the table or the log hides no fault and no record" 
     \u{200e}2027-01-06\u{200f} 23:10:01 encoder glitch
 
     """
-  stdout = """
-    5 lines (0 damaged), 2 pointing records, 2 faults (0 unanchored)
-
-    Anchored faults (errors are actual minus commanded, in deg and deg/s)
+  summary = "5 lines (0 damaged), 2 pointing records, 2 faults (0 unanchored)"
+  anchored = """
     time                      line  code  severity  phrase                  record     age       az       el  az_err  el_err  az_rate_err  el_rate_err
     2027-01-06T23:00:01.000Z     2  D111  critical  az drive fault latched       1  1.000s   1.5000   2.5000  0.5000  0.5000     0.000000     0.000000
     2027-01-06T23:10:01.000Z     5  E200  minor     encoder glitch               4  1.000s  90.2500  45.0000  0.2500  0.0000     0.000000     0.000000
-
-    Unanchored faults (no pointing record in the 2s before)
-    none
-
     """
-  expect sort_log(input, phrases: table_text) == CommandResult { stdout }
+  stdout = faults_report(summary, anchored)
+  expect sort_log(input, phrases: table_text) == clean_run(stdout)
 }
 
 test "an unseen character may be at any byte of a line, even in another" {
@@ -824,21 +708,18 @@ test "an event may quote a time after a dash, a curly quote or an arrow" {
     2027-01-06T23:00:02Z pass “2027-01-06T22:55:00Z”→2027-01-06T23:10:00Z el drive fault
 
     """
-  stdout = """
+  summary = """
     Window: from 2027-01-06T22:55:00.000Z to 2027-01-06T23:10:00.000Z
     3 lines (0 damaged), 1 pointing record, 2 faults (0 unanchored)
-
-    Anchored faults (errors are actual minus commanded, in deg and deg/s)
+    """
+  anchored = """
     time                      line  code  severity  phrase          record     age      az      el  az_err  el_err  az_rate_err  el_rate_err
     2027-01-06T23:00:01.000Z     2  D110  major     az drive fault       1  1.000s  1.5000  2.5000  0.5000  0.5000     0.000000     0.000000
     2027-01-06T23:00:02.000Z     3  D120  major     el drive fault       1  2.000s  1.5000  2.5000  0.5000  0.5000     0.000000     0.000000
-
-    Unanchored faults (no pointing record in the 2s before)
-    none
-
     """
   window = "--from 2027-01-06T22:55:00Z --to 2027-01-06T23:10:00Z"
-  expect sort_log(input, window) == CommandResult { stdout }
+  stdout = faults_report(summary, anchored)
+  expect sort_log(input, window) == clean_run(stdout)
 }
 
 test "a time after an accented letter or a garbled character starts a line" {
@@ -848,25 +729,18 @@ test "a time after an accented letter or a garbled character starts a line" {
     2027-01-06T23:00:02Z brakes \u{fffd}2027-01-06T23:20:00Z el drive fault
 
     """
-  stdout = """
-    3 lines (2 damaged), 1 pointing record, 3 faults (2 unanchored)
-
-    Anchored faults (errors are actual minus commanded, in deg and deg/s)
+  summary = "3 lines (2 damaged), 1 pointing record, 3 faults (2 unanchored)"
+  anchored = """
     time                      line  code  severity  phrase       record     age      az      el  az_err  el_err  az_rate_err  el_rate_err
     2027-01-06T23:00:01.000Z     2  D100  minor     drive fault       1  1.000s  1.5000  2.5000  0.5000  0.5000     0.000000     0.000000
-
-    Unanchored faults (no pointing record in the 2s before)
+    """
+  unanchored = """
     time                      line  code  severity  phrase
     2027-01-06T23:10:00.000Z     2  E200  minor     encoder glitch
     2027-01-06T23:20:00.000Z     3  D120  major     el drive fault
-
     """
-  stderr = """
-    faultsort: log line 2: another line has run into it, so no pointing record in it is used
-    faultsort: log line 3: another line has run into it, so no pointing record in it is used
-
-    """
-  expect sort_log(input) == CommandResult { exit_code: 1, stdout, stderr }
+  stdout = faults_report(summary, anchored, unanchored)
+  expect sort_log(input) == damaged_run(stdout, [(2, :run_on), (3, :run_on)])
 }
 
 test "a table's other columns may share a name, but its own may not" {
@@ -875,25 +749,16 @@ test "a table's other columns may share a name, but its own may not" {
     2027-01-06T23:00:01Z drive fault
 
     """
-  stdout = """
-    2 lines (0 damaged), 1 pointing record, 1 fault (0 unanchored)
-
-    Anchored faults (errors are actual minus commanded, in deg and deg/s)
+  summary = "2 lines (0 damaged), 1 pointing record, 1 fault (0 unanchored)"
+  anchored = """
     time                      line  code  severity  phrase       record     age      az      el  az_err  el_err  az_rate_err  el_rate_err
     2027-01-06T23:00:01.000Z     2  D100  minor     drive fault       1  1.000s  1.5000  2.5000  0.5000  0.5000     0.000000     0.000000
-
-    Unanchored faults (no pointing record in the 2s before)
-    none
-
     """
-  stderr = "faultsort: phrase table: two columns have the same name, on line 1\n"
-  expect sort_log(
-    input,
-    phrases: "notes,code,severity,phrase,notes,Notes\na,D100,minor,drive fault,b,c\n",
-  ) == CommandResult { stdout }
+  stdout = faults_report(summary, anchored)
+  with_notes = "notes,code,severity,phrase,notes,Notes\na,D100,minor,drive fault,b,c\n"
+  expect sort_log(input, phrases: with_notes) == clean_run(stdout)
 
-  expect sort_log(
-    input,
-    phrases: "code,severity,phrase,notes,notes,Phrase\nD100,minor,drive fault,a,b,encoder glitch\n",
-  ) == CommandResult { exit_code: 2, stderr }
+  repeated = "code,severity,phrase,notes,notes,Phrase\nD100,minor,drive fault,a,b,encoder glitch\n"
+  expect sort_log(input, phrases: repeated)
+    == refused_run("phrase table: two columns have the same name, on line 1")
 }
