@@ -1,5 +1,8 @@
 #!/bin/sh
-# Runs the built program on a whole night, on one very long line, and on a million faults.
+# Runs the built program on the largest inputs:
+# - a whole night: as it is, in two windows, in color, with unseen characters and with no line endings
+# - one very long line: as it is, and after a hundred million NULs
+# - a million faults: as one episode, as one episode in a window, and as a million episodes
 set -eux
 
 awk 'BEGIN {

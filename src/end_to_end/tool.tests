@@ -6,6 +6,8 @@ pub const sample_phrases: [u8] = embed "../../sample/phrases.csv"
 pub const sample_log: [u8] = embed "../../sample/night.log"
 pub const sample_report: Str = embed "../../sample/report.txt"
 
+pub const esc = "\u{1b}"
+
 pub const table_with_clears = """
   code,severity,phrase,counts_as
   D100,minor,drive fault,
