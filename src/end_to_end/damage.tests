@@ -25,6 +25,28 @@ test "a byte that isn't ASCII after a date damages only its own line" {
   expect run.stdout.lines()[0] == "8 lines (1 damaged), 3 pointing records, 5 faults (2 unanchored)"
 }
 
+test "a second 60 is damaged unless a leap second can be there" {
+  input = """
+    2016-12-31T23:59:59Z POINT cmd 1 2 0 0 act 1.5 2.5 0 0
+    2016-12-31T23:59:60.5Z az drive fault
+    2017-01-01t02:00:01+02 el drive fault
+    2016-12-30T23:59:60Z drive fault
+
+    """
+  summary = "4 lines (1 damaged), 1 pointing record, 3 faults (1 unanchored)"
+  anchored = """
+    time                      line  code  severity  phrase          record     age      az      el  az_err  el_err  az_rate_err  el_rate_err
+    2017-01-01T00:00:00.500Z     2  D110  major     az drive fault       1  1.500s  1.5000  2.5000  0.5000  0.5000     0.000000     0.000000
+    2017-01-01T00:00:01.000Z     3  D120  major     el drive fault       1  2.000s  1.5000  2.5000  0.5000  0.5000     0.000000     0.000000
+    """
+  unanchored = """
+    time     line  code  severity  phrase
+    unknown     4  D100  minor     drive fault
+    """
+  stdout = faults_report(summary, anchored, unanchored)
+  expect sort_log(input) == damaged_run(stdout, [(4, :no_time)])
+}
+
 test "an offset after a space isn't read as UTC when punctuation follows it" {
   input = """
     2027-01-06T23:00:00Z POINT cmd 1 2 0 0 act 1.5 2.5 0 0
@@ -51,6 +73,26 @@ test "an offset after a space isn't read as UTC when punctuation follows it" {
     """
   stdout = faults_report(summary, anchored, unanchored)
   expect sort_log(input) == damaged_run(stdout, [(2, :no_time), (3, :no_time), (4, :no_time)])
+}
+
+test "a time isn't read if the next word would finish it as another time" {
+  input = """
+    2027-01-06 23:00:01 .500Z az drive fault
+    2027-01-06 23:00:02 .500 el drive fault
+    2027-01-06 23:00:03 +12 V, drive fault
+    2027-01-06 23:00:04 -5000 counts, encoder glitch
+
+    """
+  summary = "4 lines (1 damaged), 0 pointing records, 4 faults (4 unanchored)"
+  unanchored = """
+    time                      line  code  severity  phrase
+    2027-01-06T23:00:02.000Z     2  D120  major     el drive fault
+    2027-01-06T23:00:03.000Z     3  D100  minor     drive fault
+    2027-01-06T23:00:04.000Z     4  E200  minor     encoder glitch
+    unknown                      1  D110  major     az drive fault
+    """
+  stdout = faults_report(summary, unanchored: unanchored)
+  expect sort_log(input) == damaged_run(stdout, [(1, :no_time)])
 }
 
 test "a record whose word POINT is garbled is named, and still searched" {
@@ -204,6 +246,26 @@ test "a zeroed block is named, and a fault after it doesn't get the time before 
   expect sort_log(input) == damaged_run(stdout, [(2, :zeroed), (3, :run_on), (4, :zeroed)])
 }
 
+test "a record with NULs after it is named as a bad record, and anchors nothing" {
+  input = """
+    2027-01-06T23:00:00Z POINT cmd 1 2 0 0 act 1.5 2.5 0 0
+    2027-01-06T23:00:01Z POINT cmd 3 4 0 0 act 5 6 0 0 \0\0 el drive fault
+    2027-01-06T23:00:01.5Z az drive fault
+
+    """
+  summary = "3 lines (1 damaged), 1 pointing record, 2 faults (1 unanchored)"
+  anchored = """
+    time                      line  code  severity  phrase          record     age      az      el  az_err  el_err  az_rate_err  el_rate_err
+    2027-01-06T23:00:01.500Z     3  D110  major     az drive fault       1  1.500s  1.5000  2.5000  0.5000  0.5000     0.000000     0.000000
+    """
+  unanchored = """
+    time     line  code  severity  phrase
+    unknown     2  D120  major     el drive fault
+    """
+  stdout = faults_report(summary, anchored, unanchored)
+  expect sort_log(input) == damaged_run(stdout, [(2, :bad_record)])
+}
+
 test "after a zeroed block, a clear does nothing and a fault is in any window" {
   zeros = "\0".repeat(32)
   input = """
@@ -225,4 +287,30 @@ test "after a zeroed block, a clear does nothing and a fault is in any window" {
   stdout = episodes_report(summary, episodes)
   expect sort_log(input, "--episodes --to 2027-01-06T23:10:00Z", table_with_clears)
     == damaged_run(stdout, [(3, :zeroed), (4, :zeroed)])
+}
+
+test "a line with an ESC and a NUL is named for the ESC, and its clear still counts" {
+  table_text = """
+    code,severity,phrase,counts_as
+    D110,major,az drive fault,
+    D110,,az drive fault cleared,clear
+    E200,minor,encoder glitch,
+
+    """
+  input = """
+    2027-01-06T23:00:00Z POINT cmd 1 2 0 0 act 1.5 2.5 0 0
+    2027-01-06T23:00:01Z az drive fault
+    2027-01-06T23:00:05Z {esc}[2J az drive fault cleared\0 encoder glitch
+    2027-01-06T23:00:06Z az drive fault
+
+    """
+  summary = "4 lines (1 damaged), 1 pointing record, 3 faults (2 unanchored), 3 episodes"
+  episodes = """
+    time                      line  code  severity  phrase          faults  unanchored    span  cleared      az      el  az_err  el_err
+    2027-01-06T23:00:01.000Z     2  D110  major     az drive fault       1           0  0.000s   4.000s  1.5000  2.5000  0.5000  0.5000
+    2027-01-06T23:00:06.000Z     4  D110  major     az drive fault       1           1  0.000s        -       -       -       -       -
+    unknown                      3  E200  minor     encoder glitch       1           1       -        -       -       -       -       -
+    """
+  stdout = episodes_report(summary, episodes)
+  expect sort_log(input, "--episodes", table_text) == damaged_run(stdout, [(3, :stray_esc)])
 }

@@ -56,6 +56,22 @@ test "a table that's refused says why" {
   expect sort_log(sample_log, phrases: table_text) == refused_run("phrase table: {why}")
 }
 
+test "a refusal names the rows' own lines, even after a header that takes several" {
+  table_text = """
+    \r
+    "Code\r
+    ",notes, Severity ,"see\r
+    also",PHRASE,Notes\r
+    D100,a,minor,,drive fault,b\r
+    \r
+    D101,"c\r
+    d",major,,Drive  Fault,e\r
+
+    """
+  expect sort_log("2027-01-06T23:00:01Z drive fault\n", phrases: table_text)
+    == refused_run("phrase table: line 7: this phrase is already on line 5")
+}
+
 test "a clear whose code has no fault row refuses the table" {
   table_text = """
     code,severity,phrase,counts_as
