@@ -13,6 +13,7 @@ import ./log { ControllerLog }
 import ./phrases { Phrase }
 import ./report
 import ./window { Window }
+import ./times
 
 const default_gap_seconds = 30
 
@@ -28,7 +29,7 @@ LogTime is Shown {
 LogTime is FromText {
   misfit = "must be a date and a time, such as 2027-01-06T23:10:00Z"
 
-  fn read(text: Str) -> LogTime? { LogTime { moment: try log.parse_time(text) } }
+  fn read(text: Str) -> LogTime? { LogTime { moment: try times.parse_time(text) } }
 }
 
 // Finds the faults in an antenna controller's log, and ties each to the pointing record in the two
