@@ -2,6 +2,7 @@
 import extra/multi_search { Match, Searcher }
 import ./overlap { Hit }
 import ./phrases { Phrase }
+import ./spacing
 
 pub type Finder { searcher: Searcher, pub readonly texts: List<Text> }
   claim identical(compile(@texts), some(@searcher))
@@ -73,7 +74,7 @@ pub fn Finder.find(self, event: Str) -> List<Hit> {
     }
   }
 
-  text = phrases.single_spaced(event)
+  text = spacing.single_spaced(event)
   overlap.keep_longest(@all_hits(text), text.size)
 }
 

@@ -1,11 +1,10 @@
 // Collects the pointing records and the table's phrases in a controller's log, a line at a time.
+import ./cleaning
 import ./color
 import ./finder { Finder }
 import ./phrases { Meaning, Phrase }
 import ./pointing { Record }
 import ./run_on
-import ./spacing
-import ./unseen
 import ./window { Window, is_within }
 import ./times { split_time }
 
@@ -104,7 +103,7 @@ pub proof fn windows_that_meet(
 
 // Takes a line as it was logged, with any color codes or unseen characters.
 pub fn ControllerLog.add_line(edit self, bytes: [u8], searcher: Finder) {
-  spec logged = line_text(bytes)
+  spec logged = cleaning.line_text(bytes)
   spec is_blank = logged.is_blank()
   spec run_on_lines = run_on.split(logged.trim_start())
   spec is_run_on = not is_blank and run_on_lines.size > 1
@@ -172,7 +171,7 @@ pub fn ControllerLog.add_line(edit self, bytes: [u8], searcher: Finder) {
 
   @line_count += 1
   line = @line_count
-  whole = line_text(bytes)
+  whole = cleaning.line_text(bytes)
   if whole.is_blank() { return }
 
   parts = run_on.split(whole.trim_start())
@@ -201,33 +200,6 @@ pub fn ControllerLog.add_line(edit self, bytes: [u8], searcher: Finder) {
 
   // A damaged line is searched too, since it may still name a fault.
   @mentions += mentions_in(whole, line, searcher)
-}
-
-// The color codes go first, so that they can't change how anything else is read.
-fn line_text(bytes: [u8]) -> Text {
-  // Most lines have none, and needn't be copied.
-  text = if bytes.has(color.esc) {
-    unseen.visible_text(color.remove_codes(bytes))
-  } else {
-    unseen.visible_text(bytes)
-  }
-
-  spacing.plain(text)
-}
-
-// `add_line`'s claims see a line only through its text, so colors can't change what it adds.
-pub proof fn colors_change_nothing(colored: [u8], plain: [u8]) {
-  require color.is_colored(colored, plain)
-  claim line_text(colored) == line_text(plain)
-}
-
-// Nor can an unseen character, wherever it's added to a line that has no ESC.
-pub proof fn unseen_changes_nothing(marked: [u8], plain: [u8], character: [u8], at: Size) {
-  require unseen.is_unseen(character), not plain.has(color.esc)
-  require at <= plain.size, marked == plain[..at] + character + plain[at..]
-  claim line_text(marked) == line_text(plain)
-
-  unseen.adding_changes_nothing(plain[..at], character, plain[at..])
 }
 
 fn mentions_in(text: Str, line: Int, searcher: Finder) -> List<Mention> {

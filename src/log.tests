@@ -1,7 +1,6 @@
 import time
-import unicode
 
-const states = "cmd 1 2 3 4 act 1 2 3 4"
+pub const states = "cmd 1 2 3 4 act 1 2 3 4"
 
 // Reads a log, with a table whose only phrase is "drive fault".
 pub fn read(text: [u8]) -> ControllerLog {
@@ -13,6 +12,8 @@ pub fn read(text: [u8]) -> ControllerLog {
 }
 
 pub fn at(text: Str) -> Moment { time.parse(text) else panic("it's a time") }
+
+pub fn timed_faults(log: ControllerLog) -> List<Moment?> { log.mentions.map(fault => fault.time) }
 
 test "records and events are told apart, and blank lines only count as lines" {
   log = read("2027-01-06T23:00:00Z POINT {states}\n \n2027-01-06T23:00:01Z drive fault")
@@ -46,74 +47,6 @@ test "a garbled byte anywhere in a time makes the line damaged" {
   log = read(concat([stamp[..place], [each(0xff, 0xc3, 0)], stamp[place + 1..], " drive fault"]))
   expect log.damaged == [DamagedLine { line: 1, damage: :no_time }]
   expect log.mentions == [Mention { line: 1, time: none, phrase: 0 }]
-}
-
-// Each of these can stand where a line ending was lost.
-table Joint  | text: Str {
-  nothing    | ""
-  lone_cr    | "\r"
-  power_cut  | "\0\0\0"
-  order_mark | "\u{feff}"
-}
-
-table Stamp | text: Str {
-  utc       | "2027-01-06T23:00:00Z"
-  offset    | "2027-01-07t01:00:40.5+02:00"
-  unmarked  | "2027-01-06 22:59:00"
-  unreal    | "2027-02-30T00:00:00Z"
-}
-
-table Entry | text: Text {
-  fault     | " drive fault"
-  faults    | " ACU: drive fault, drive fault 7"
-  quiet     | " wind at 45°, frein serré"
-  quoting   | " drive fault since 2027-01-05T01:00:00Z, drive fault"
-  record    | " POINT {states}"
-  bare      | ""
-}
-
-fn timed_faults(log: ControllerLog) -> List<Moment?> { log.mentions.map(fault => fault.time) }
-
-test "losing line endings loses no fault, changes no fault's time, and is named" (
-  first: (Stamp, Entry),
-  others: List<(Joint, Stamp, Entry)>,
-) {
-  var apart = "{first.0.text}{first.1.text}", together = copy apart
-  for (joint, stamp, entry) in others {
-    apart += "\n{stamp.text}{entry.text}"
-    together += "{joint.text}{stamp.text}{entry.text}"
-  }
-
-  log = read(together)
-  expect timed_faults(log) == timed_faults(read(apart))
-  if not others.is_empty() {
-    expect log.damaged.map(damaged => damaged.line) == [1]
-    expect log.records.is_empty()
-  }
-}
-
-test "a time that an event quotes doesn't start a line" {
-  before = each(" ", "\t", " (", " since=", " \"", " acu.log.", " acu_", " at 45°", ".\u{feff}")
-  log = read("\r2027-01-06T23:00:00Z reset{before}2027-01-05T01:00:00Z drive fault")
-  expect timed_faults(log) == [at("2027-01-06T23:00:00Z")]
-  expect log.damaged.is_empty()
-}
-
-test "a time is quoted after any space, punctuation mark or symbol, and after nothing else" {
-  for code in 0..=0x10ffff {
-    c = Char.of(u32(code)) else continue
-    category = unicode.category(c).label
-    is_quoted = c == '\t' or category == "Zs" or (category[0] is 'P' | 'S' and c != '\u{fffd}')
-    lines = run_on.split(line_text("reset{c}2027-01-05T01:00:00Z"))
-    expect (code, lines.size) == (code, if is_quoted { 1 } else { 2 })
-  }
-}
-
-test "a time after a byte that isn't UTF-8 starts a line, even Latin-1's punctuation" {
-  byte = u8(each(0x80..0x100))
-  log = read(concat(["2027-01-06T23:00:00Z reset ", [byte], "2027-01-05T01:00:00Z drive fault"]))
-  expect timed_faults(log) == [at("2027-01-05T01:00:00Z")]
-  expect log.damaged == [DamagedLine { line: 1, damage: :run_on }]
 }
 
 test "a line with a stray ESC and other damage is named once, for the other damage" {

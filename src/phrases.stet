@@ -1,7 +1,7 @@
 // The engineer's table of fault phrases.
 import csv
+import ./cleaning
 import ./spacing
-import ./unseen
 
 // A clear says that its code's fault is over, and an ignored phrase is harmless.
 pub type Meaning = fault | clear | ignore
@@ -37,31 +37,11 @@ pub fn TableError.message(self) -> Text {
   }
 }
 
-// Returns the words of the text with one space between them.
-pub fn single_spaced(text: Str) -> Text {
-  claim result == text.word_list().join(" ")
-
-  // Every event comes through here, so it doesn't make a list of the words.
-  var spaced = ""
-  spaced.reserve(text.size)
-  spec var done = text.word_list()[..0]
-  for word in text.words() {
-    invariant done + _rest.remaining() == text.word_list()
-    invariant spaced == done.join(" ") and spaced.is_empty() == done.is_empty()
-
-    if not spaced.is_empty() { spaced.push(' ') }
-    spaced.add(word)
-    spec done += [word.bytes]
-  }
-
-  spaced
-}
-
 // Reads CSV whose header names the columns code, severity and phrase, and perhaps counts_as.
 pub fn read_table(text: Str) -> List<Phrase> {
   var phrases = List<Phrase>(), first_lines = Map<Text, Int>()
   var fault_codes = Set<Text>(), clears = List<(Int, Text)>()
-  for (line, row) in read_rows(spacing.plain(unseen.visible_text(text))) {
+  for (line, row) in read_rows(cleaning.plain_text(text)) {
     phrase = read_phrase(row, line)
 
     // A search can't tell two phrases apart by their case or spacing.
@@ -91,7 +71,8 @@ fn read_phrase(row: Row, line: Int) -> Phrase {
   check_cell(row.code, line, "code", may_be_blank: counts_as == :ignore)
   check_cell(row.severity, line, "severity", may_be_blank: counts_as != :fault)
   check_cell(row.phrase, line, "phrase", may_be_blank: false)
-  Phrase { code: row.code, severity: row.severity, text: single_spaced(row.phrase), counts_as }
+  text = spacing.single_spaced(row.phrase)
+  Phrase { code: row.code, severity: row.severity, text, counts_as }
 }
 
 fn read_meaning(cell: Str) -> Meaning? {

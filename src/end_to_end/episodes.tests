@@ -1,9 +1,9 @@
 // Clears, harmless phrases and the report of episodes.
 import server/scenarios
-import ../phrases
 import ./tool {
   clean_run, damaged_run, episodes_report, faults_report, sort_log, table_with_clears,
 }
+import ../spacing
 
 with scenarios
 
@@ -106,7 +106,7 @@ test "clears keep their own times and places in lines that ran together" {
     """
   run = sort_log(input, "--episodes", table_with_clears)
   expect run.exit_code == 1
-  expect run.stdout.lines()[4..].map(row => phrases.single_spaced(row)) == [
+  expect run.stdout.lines()[4..].map(row => spacing.single_spaced(row)) == [
     "0001-01-01T00:00:00.000Z 2 D110 major az drive fault 1 1 0.000s 315506361600.000s - - - -",
     "2027-01-06T23:00:01.000Z 1 E200 minor encoder glitch 1 1 0.000s 4.000s - - - -",
     "2027-01-06T23:00:05.000Z 1 E200 minor encoder glitch 1 1 0.000s 0.000s - - - -",

@@ -1,9 +1,9 @@
 // Both reports, narrowed by --from and --to.
 import server/scenarios
-import ../phrases
 import ./tool {
   clean_run, damaged_run, episodes_report, faults_report, refused_run, sort_log, table_with_clears,
 }
+import ../spacing
 
 with scenarios
 
@@ -152,7 +152,7 @@ test "a fault keeps a record from just before the window, which isn't counted" {
 
   episodes = sort_log(input, "--episodes {one_pass}", table_with_clears).stdout.lines()
   expect episodes[1] == "{summary}, 1 episode"
-  expect episodes[5..].map(row => phrases.single_spaced(row)) == [
+  expect episodes[5..].map(row => spacing.single_spaced(row)) == [
     "2027-01-06T23:10:00.000Z 2 D100 minor drive fault 2 1 0.000s - 169.7500 45.5000 -0.2500 0.5000",
   ]
 }
