@@ -4,7 +4,7 @@ fn record_at(line: Int, offset: Duration) -> Record {
 }
 
 fn fault_at(line: Int, offset: Duration) -> Fault {
-  Fault { line, time: Moment.epoch() + offset, phrase: 0 }
+  Fault { line, time: Moment.epoch() + offset, phrase_index: 0 }
 }
 
 // Returns the line of the record that a fault at this time is tied to. Lines count from 1.
@@ -32,7 +32,7 @@ test "the last of several records with the same time wins" {
 }
 
 test "faults are listed by time, and those with no time come last" {
-  untimed = Fault { line: 1, time: none, phrase: 0 }
+  untimed = Fault { line: 1, time: none, phrase_index: 0 }
   faults = [untimed, fault_at(2, 5s), fault_at(3, -1s), fault_at(4, 5s)]
   expect tie(faults, []).unanchored.map(fault => fault.line) == [3, 2, 4, 1]
   expect tie(faults, [record_at(9, -1s), record_at(10, 4s)]).unanchored == [untimed]

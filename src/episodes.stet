@@ -18,20 +18,20 @@ pub fn Episode.first(self) -> Fault { @faults[0] }
 pub fn Episode.last(self) -> Fault { @faults[@faults.size - 1] }
 
 // Returns its different severities, in order of appearance.
-pub fn Episode.severities(self, rows: [Phrase]) -> List<Text> {
-  claim every fault in @faults { result.has(fault.row(rows).severity) }
+pub fn Episode.severities(self, phrases: [Phrase]) -> List<Text> {
+  claim every fault in @faults { result.has(fault.phrase(phrases).severity) }
   claim every severity in result {
-    any fault in @faults { fault.row(rows).severity == severity }
+    any fault in @faults { fault.phrase(phrases).severity == severity }
   }
 
   var seen = Set<Text>()
-  for fault in @faults { seen.add(fault.row(rows).severity) }
+  for fault in @faults { seen.add(fault.phrase(phrases).severity) }
   seen.keys()
 }
 
-spec fn share_code(a: Mention, b: Mention, rows: [Phrase]) -> Bool {
-  rows.get(a.phrase) is some(first)
-    and rows.get(b.phrase) is some(second)
+spec fn share_code(a: Mention, b: Mention, phrases: [Phrase]) -> Bool {
+  phrases.get(a.phrase_index) is some(first)
+    and phrases.get(b.phrase_index) is some(second)
     and first.code == second.code
 }
 
@@ -41,29 +41,29 @@ spec fn follows(a: Fault, b: Fault, gap: Duration) -> Bool {
 }
 
 // Its faults have one code, and each follows the one before it.
-spec fn is_unbroken(episode: Episode, rows: [Phrase], gap: Duration) -> Bool {
-  (every fault in episode.faults { share_code(episode.first(), fault, rows) })
+spec fn is_unbroken(episode: Episode, phrases: [Phrase], gap: Duration) -> Bool {
+  (every fault in episode.faults { share_code(episode.first(), fault, phrases) })
     and every i in 1..episode.faults.size { follows(episode.faults[i - 1], episode.faults[i], gap) }
 }
 
-spec fn has_code(mention: Mention, code: Str, rows: [Phrase]) -> Bool {
-  rows.get(mention.phrase) is some(row) and row.code == code
+spec fn has_code(mention: Mention, code: Str, phrases: [Phrase]) -> Bool {
+  phrases.get(mention.phrase_index) is some(phrase) and phrase.code == code
 }
 
-spec fn is_rightly_cleared(episode: Episode, mentions: [Mention], rows: [Phrase]) -> Bool {
+spec fn is_rightly_cleared(episode: Episode, mentions: [Mention], phrases: [Phrase]) -> Bool {
   if episode.cleared is some(time) {
     episode.last().time is some(last) and last <= time and any clear in mentions {
-      counts_as(clear, :clear, rows)
-        and share_code(episode.first(), clear, rows)
+      counts_as(clear, :clear, phrases)
+        and share_code(episode.first(), clear, phrases)
         and clear.time == time
     }
   }
 }
 
 // It starts no earlier than the other, and couldn't have joined it.
-spec fn comes_after(episode: Episode, other: Episode, rows: [Phrase], gap: Duration) -> Bool {
+spec fn comes_after(episode: Episode, other: Episode, phrases: [Phrase], gap: Duration) -> Bool {
   not anchor.is_before(episode.first(), other.first())
-    and if share_code(episode.first(), other.first(), rows) {
+    and if share_code(episode.first(), other.first(), phrases) {
       not anchor.is_before(episode.first(), other.last()) and match other.cleared {
         some(cleared) =>
           episode.first().time is none or (episode.first().time is some(start) and cleared <= start)
@@ -74,16 +74,16 @@ spec fn comes_after(episode: Episode, other: Episode, rows: [Phrase], gap: Durat
 
 // If it's a clear of the episode's code, and later than its start, then no fault of the episode is
 // later still. And by then the episode is cleared, or another of its code has begun.
-spec fn heeds(episodes: [Episode], at: Int, clear: Mention, rows: [Phrase]) -> Bool {
+spec fn heeds(episodes: [Episode], at: Int, clear: Mention, phrases: [Phrase]) -> Bool {
   episode = episodes.get(at) else return false
-  if counts_as(clear, :clear, rows)
-      and share_code(episode.first(), clear, rows)
+  if counts_as(clear, :clear, phrases)
+      and share_code(episode.first(), clear, phrases)
       and anchor.is_before(episode.first(), clear)
       and clear.time is some(time) {
     not anchor.is_before(clear, episode.last())
       and ((episode.cleared is some(cleared) and cleared <= time)
         or any next in at + 1..episodes.size {
-          share_code(episodes[next].first(), clear, rows)
+          share_code(episodes[next].first(), clear, phrases)
             and not anchor.is_before(clear, episodes[next].first())
         })
   }
@@ -91,29 +91,29 @@ spec fn heeds(episodes: [Episode], at: Int, clear: Mention, rows: [Phrase]) -> B
 
 // Takes the mentions in the log's order, and returns the episodes in the order of their first
 // faults.
-pub fn group(mentions: [Mention], rows: [Phrase], gap: Duration) -> List<Episode> {
+pub fn group(mentions: [Mention], phrases: [Phrase], gap: Duration) -> List<Episode> {
   // Every fault is in exactly one episode, and nothing else is in any.
   claim every one: Mention {
     result.sum(episode => episode.faults.count(fault => fault == one))
-      == if counts_as(one, :fault, rows) { mentions.count(mention => mention == one) } else { 0 }
+      == if counts_as(one, :fault, phrases) { mentions.count(mention => mention == one) } else { 0 }
   }
 
   claim result.sum(episode => episode.faults.size)
-    == mentions.count(mention => counts_as(mention, :fault, rows))
+    == mentions.count(mention => counts_as(mention, :fault, phrases))
 
-  claim every episode in result { is_unbroken(episode, rows, gap) }
+  claim every episode in result { is_unbroken(episode, phrases, gap) }
 
   // A clear is never made up, taken from another code, or earlier than a fault that it ends.
-  claim every episode in result { is_rightly_cleared(episode, mentions, rows) }
+  claim every episode in result { is_rightly_cleared(episode, mentions, phrases) }
 
   // A clear is never passed over.
   claim every at in 0..result.size {
-    every clear in mentions { heeds(result, at, clear, rows) }
+    every clear in mentions { heeds(result, at, clear, phrases) }
   }
 
   // One incident is never shown as two.
   claim every i in 0..result.size {
-    every j in 0..i { comes_after(result[i], result[j], rows, gap) }
+    every j in 0..i { comes_after(result[i], result[j], phrases, gap) }
   }
 
   var episodes = List<Episode>()
@@ -121,18 +121,18 @@ pub fn group(mentions: [Mention], rows: [Phrase], gap: Duration) -> List<Episode
   in_order = anchor.in_time_order(mentions)
   for done, mention in in_order {
     invariant every code, at in latest {
-      0 <= at < episodes.size and has_code(episodes[at].first(), code, rows)
+      0 <= at < episodes.size and has_code(episodes[at].first(), code, phrases)
     }
 
     invariant every at, episode in episodes {
-      rows.get(episode.first().phrase) is some(row)
-        and latest.get(row.code) is some(newest)
+      phrases.get(episode.first().phrase_index) is some(phrase)
+        and latest.get(phrase.code) is some(newest)
         and at <= newest
     }
 
     invariant every one: Mention {
       episodes.sum(episode => episode.faults.count(fault => fault == one))
-        == if counts_as(one, :fault, rows) {
+        == if counts_as(one, :fault, phrases) {
           in_order[..done].count(seen => seen == one)
         } else {
           0
@@ -140,7 +140,7 @@ pub fn group(mentions: [Mention], rows: [Phrase], gap: Duration) -> List<Episode
     }
 
     invariant episodes.sum(episode => episode.faults.size)
-      == in_order[..done].count(seen => counts_as(seen, :fault, rows))
+      == in_order[..done].count(seen => counts_as(seen, :fault, phrases))
 
     // Nothing that's still to come is earlier than what's in an episode.
     invariant every episode in episodes {
@@ -158,19 +158,19 @@ pub fn group(mentions: [Mention], rows: [Phrase], gap: Duration) -> List<Episode
     }
 
     invariant every at in 0..episodes.size {
-      every seen in in_order[..done] { heeds(episodes, at, seen, rows) }
+      every seen in in_order[..done] { heeds(episodes, at, seen, phrases) }
     }
 
     invariant every i in 0..episodes.size {
-      every j in 0..i { comes_after(episodes[i], episodes[j], rows, gap) }
+      every j in 0..i { comes_after(episodes[i], episodes[j], phrases, gap) }
     }
 
-    row = mention.row(rows)
-    match (row.counts_as, latest.get(row.code)) {
+    phrase = mention.phrase(phrases)
+    match (phrase.counts_as, latest.get(phrase.code)) {
       (:fault, some(at)) if episodes[at].is_joined_by(mention, gap) =>
         episodes[at].faults.push(mention)
       (:fault, _) => {
-        latest[row.code] = episodes.size
+        latest[phrase.code] = episodes.size
         episodes.push(Episode { faults: [mention] })
       }
       // Mentions with no time come last, so a clear with a time never meets a fault with none.

@@ -1,4 +1,4 @@
-const rows: List<Phrase> = [
+const drive_phrases: List<Phrase> = [
   Phrase { code: "D1", severity: "minor", text: "stall" },
   Phrase { code: "D1", severity: "major", text: "stall latched" },
   Phrase { code: "D1", severity: "", text: "drive ok", counts_as: :clear },
@@ -12,10 +12,11 @@ fn grouped(lines: List<(Duration?, Str)>, gap: Duration = 30s) -> List<(List<Int
   mentions = List.filled_by(lines.size, at => Mention {
     line: at + 1,
     time: lines[at].0.map(offset => Moment.epoch() + offset),
-    phrase: rows.find_where(row => row.text == lines[at].1) else panic("it's in the table"),
+    phrase_index: drive_phrases.find_where(phrase => phrase.text == lines[at].1)
+      else panic("it's in the table"),
   })
 
-  group(mentions, rows, gap).map(
+  group(mentions, drive_phrases, gap).map(
     episode => (
       episode.faults.map(fault => fault.line),
       episode.cleared.map(time => time - Moment.epoch()),
@@ -61,6 +62,7 @@ test "a fault with no time is by itself and never cleared, and a clear with none
 }
 
 test "each severity is listed once, in order of appearance" {
-  faults = [1, 0, 1, 0].map(phrase => Mention { line: 1, time: Moment.epoch(), phrase })
-  expect Episode { faults }.severities(rows) == ["major", "minor"]
+  indexes: List<Size> = [1, 0, 1, 0]
+  faults = indexes.map(phrase_index => Mention { line: 1, time: Moment.epoch(), phrase_index })
+  expect Episode { faults }.severities(drive_phrases) == ["major", "minor"]
 }

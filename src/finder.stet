@@ -15,10 +15,10 @@ fn compile(texts: [Text]) -> Searcher? {
 
 // Takes phrases as `phrases.read_table` gives them. Returns none if one is empty, or they're too
 // large to search for.
-pub fn Finder.of(rows: [Phrase]) -> Finder? {
-  claim if result is some(finder) { finder.texts == rows.map(row => row.text) }
+pub fn Finder.of(phrases: [Phrase]) -> Finder? {
+  claim if result is some(finder) { finder.texts == phrases.map(phrase => phrase.text) }
 
-  texts = rows.map(row => row.text)
+  texts = phrases.map(phrase => phrase.text)
   if texts.any(text => text.is_empty()) { return none }
   Finder { searcher: try compile(texts), texts }
 }
@@ -42,10 +42,10 @@ spec fn occurs_as_words(phrase: [u8], text: [u8], start: Int) -> Bool {
 
 // The hit's phrase is really there, and the hit has that phrase's size and length.
 spec fn is_real(hit: Hit, texts: [Text], text: [u8]) -> Bool {
-  hit.phrase < texts.size
-    and occurs_as_words(texts[hit.phrase], text, hit.start)
-    and hit.end == hit.start + texts[hit.phrase].size
-    and hit.length == texts[hit.phrase].char_count()
+  hit.phrase_index < texts.size
+    and occurs_as_words(texts[hit.phrase_index], text, hit.start)
+    and hit.end == hit.start + texts[hit.phrase_index].size
+    and hit.length == texts[hit.phrase_index].char_count()
 }
 
 spec fn has_hit(hits: [Hit], phrase: Str, start: Int) -> Bool {
@@ -142,7 +142,7 @@ fn Finder.add_hits(self, edit hits: List<Hit>, text: [u8], longest: Match) {
 
     if not splits_word(text, found.end) {
       length = @texts[found.index].char_count()
-      hits.push(Hit { start, end: found.end, length, phrase: found.index })
+      hits.push(Hit { start, end: found.end, length, phrase_index: found.index })
       prove every phrase in @texts {
         if occurs(phrase, text, start) and start + phrase.size == found.end {
           phrase.char_count() == length
@@ -200,14 +200,14 @@ fn Finder.next_match(self, text: [u8], from: Int) -> Match? {
   prove 0 <= found.index < @texts.size
   prove found.end == found.start + @texts[found.index].size
   prove occurs(@texts[found.index], text, found.start)
-  prove every row in 0..@texts.size {
-    every start in from..found.start { not occurs(@texts[row], text, start) }
+  prove every index in 0..@texts.size {
+    every start in from..found.start { not occurs(@texts[index], text, start) }
   } by {
-    skips_nothing(self, text, from, row, start, found)
+    skips_nothing(self, text, from, index, start, found)
   }
 
-  prove every row in 0..@texts.size {
-    if occurs(@texts[row], text, found.start) { found.start + @texts[row].size <= found.end }
+  prove every index in 0..@texts.size {
+    if occurs(@texts[index], text, found.start) { found.start + @texts[index].size <= found.end }
   }
 
   found
@@ -233,11 +233,11 @@ proof fn skips_nothing(
   finder: Finder,
   text: [u8],
   from: Int,
-  row: Size,
+  index: Size,
   start: Size,
   found: Match,
 ) {
-  require 0 <= from <= text.size, row < finder.texts.size, from <= start < found.start
+  require 0 <= from <= text.size, index < finder.texts.size, from <= start < found.start
   require finder.searcher.find(text, from) == some(found)
-  claim not occurs(finder.texts[row], text, start)
+  claim not occurs(finder.texts[index], text, start)
 }

@@ -6,9 +6,9 @@ const drive_faults: List<Text> = [
 ]
 
 fn found(texts: [Text], event: Str) -> List<Text> {
-  rows = texts.map(text => Phrase { code: "C", severity: "minor", text })
-  finder = Finder.of(rows) else panic("the table is small")
-  finder.find(event).map(hit => texts[hit.phrase])
+  phrases = texts.map(text => Phrase { code: "C", severity: "minor", text })
+  finder = Finder.of(phrases) else panic("the table is small")
+  finder.find(event).map(hit => texts[hit.phrase_index])
 }
 
 test "only the longest of nested phrases is found" {

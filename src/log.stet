@@ -24,20 +24,20 @@ pub data DamagedLine { line: Int, damage: Damage }
 // One of the table's phrases, where it was found in the log.
 pub data Mention {
   line: Int,
-  time: Moment?,  // none if its line has no time that can be read
-  phrase: Size,   // the phrase's index in the table
+  time: Moment?,       // none if its line has no time that can be read
+  phrase_index: Size,  // the phrase's index in the table
 }
 
-pub fn Mention.row(self, rows: [Phrase]) -> read Phrase {
-  rows.get(@phrase) else panic("a mention's phrase is from this table")
+pub fn Mention.phrase(self, phrases: [Phrase]) -> read Phrase {
+  phrases.get(@phrase_index) else panic("a mention's phrase is from this table")
 }
 
-pub spec fn counts_as(mention: Mention, meaning: Meaning, rows: [Phrase]) -> Bool {
-  rows.get(mention.phrase) is some(row) and row.counts_as == meaning
+pub spec fn counts_as(mention: Mention, meaning: Meaning, phrases: [Phrase]) -> Bool {
+  phrases.get(mention.phrase_index) is some(phrase) and phrase.counts_as == meaning
 }
 
-pub spec fn faults_among(mentions: [Mention], rows: [Phrase]) -> [Mention] {
-  mentions.filter(mention => counts_as(mention, :fault, rows))
+pub spec fn faults_among(mentions: [Mention], phrases: [Phrase]) -> [Mention] {
+  mentions.filter(mention => counts_as(mention, :fault, phrases))
 }
 
 // Only `add_line` can change a log, so its claims hold for each line of every log.
@@ -64,30 +64,30 @@ pub fn ControllerLog.mentions_within(self, window: Window) -> List<Mention> {
 }
 
 // Returns the window's mentions that count as faults, in the log's order.
-pub fn ControllerLog.faults(self, window: Window, rows: [Phrase]) -> List<Mention> {
-  claim result == faults_among(@mentions_within(window), rows)
+pub fn ControllerLog.faults(self, window: Window, phrases: [Phrase]) -> List<Mention> {
+  claim result == faults_among(@mentions_within(window), phrases)
   claim every one: Mention {
     result.count(fault => fault == one)
       == if is_within(one.time, window) {
-        faults_among(@mentions, rows).count(fault => fault == one)
+        faults_among(@mentions, phrases).count(fault => fault == one)
       } else {
         0
       }
   }
 
   // A fault with no time could be from any pass, so no window leaves it out.
-  claim every fault in faults_among(@mentions, rows) {
+  claim every fault in faults_among(@mentions, phrases) {
     if fault.time is none { result.has(fault) }
   }
 
-  @mentions_within(window).filter(mention => mention.row(rows).counts_as == :fault)
+  @mentions_within(window).filter(mention => mention.phrase(phrases).counts_as == :fault)
 }
 
 // When one window ends where the next begins, a fault in their span is in one and not the other, as
 // often as it's in the log.
 pub proof fn windows_that_meet(
   night: ControllerLog,
-  rows: [Phrase],
+  phrases: [Phrase],
   first: Window,
   next: Window,
   fault: Mention,
@@ -95,14 +95,14 @@ pub proof fn windows_that_meet(
   require first.to is not none and first.to == next.from
   require fault.time is not none and is_within(fault.time, Window { from: first.from, to: next.to })
 
-  spec in_first = faults_among(night.mentions_within(first), rows).count(one => one == fault)
-  spec in_next = faults_among(night.mentions_within(next), rows).count(one => one == fault)
-  claim in_first + in_next == faults_among(night.mentions, rows).count(one => one == fault)
+  spec in_first = faults_among(night.mentions_within(first), phrases).count(one => one == fault)
+  spec in_next = faults_among(night.mentions_within(next), phrases).count(one => one == fault)
+  claim in_first + in_next == faults_among(night.mentions, phrases).count(one => one == fault)
   claim in_first == 0 or in_next == 0
 }
 
 // Takes a line as it was logged, with any color codes or unseen characters.
-pub fn ControllerLog.add_line(edit self, bytes: [u8], searcher: Finder) {
+pub fn ControllerLog.add_line(edit self, bytes: [u8], finder: Finder) {
   spec logged = cleaning.line_text(bytes)
   spec is_blank = logged.is_blank()
   spec run_on_lines = run_on.split(logged.trim_start())
@@ -131,9 +131,9 @@ pub fn ControllerLog.add_line(edit self, bytes: [u8], searcher: Finder) {
     == if is_blank or read_record is not none {
       old @mentions
     } else if is_run_on {
-      old @mentions + run_on_lines.flat_map(part => mentions_in(part, @line_count, searcher))
+      old @mentions + run_on_lines.flat_map(part => mentions_in(part, @line_count, finder))
     } else {
-      old @mentions + mentions_in(logged, @line_count, searcher)
+      old @mentions + mentions_in(logged, @line_count, finder)
     }
 
   // A line is noted as damaged, once, exactly if another ran into it, its time or its record can't
@@ -177,7 +177,7 @@ pub fn ControllerLog.add_line(edit self, bytes: [u8], searcher: Finder) {
   parts = run_on.split(whole.trim_start())
   if parts.size > 1 {
     @damaged.push(DamagedLine { line, damage: :run_on })
-    @mentions += parts.flat_map(part => mentions_in(part, line, searcher))
+    @mentions += parts.flat_map(part => mentions_in(part, line, finder))
     return
   }
 
@@ -199,37 +199,38 @@ pub fn ControllerLog.add_line(edit self, bytes: [u8], searcher: Finder) {
   }
 
   // A damaged line is searched too, since it may still name a fault.
-  @mentions += mentions_in(whole, line, searcher)
+  @mentions += mentions_in(whole, line, finder)
 }
 
-fn mentions_in(text: Str, line: Int, searcher: Finder) -> List<Mention> {
+fn mentions_in(text: Str, line: Int, finder: Finder) -> List<Mention> {
   // Each part between NULs is searched, and only the first has a time, which is read from it alone.
   spec parts = text.split(0).list()
   claim result
-    == search(split_time(parts[0]).1, line, split_time(parts[0]).0, searcher)
-      + parts[1..].flat_map(part => search(part, line, none, searcher))
+    == search(split_time(parts[0]).1, line, split_time(parts[0]).0, finder)
+      + parts[1..].flat_map(part => search(part, line, none, finder))
 
   (first, rest) = text.cut(nul)
   (stamp, event) = split_time(first)
-  var mentions = search(event, line, stamp, searcher)
+  var mentions = search(event, line, stamp, finder)
   after_nul = rest else return mentions
   prove parts == [first.bytes] + after_nul.parts(0)
   prove parts[1..] == after_nul.parts(0)
   for part in after_nul.split(nul) {
-    invariant mentions + _rest.remaining().flat_map(left => search(left, line, none, searcher))
-      == search(event, line, stamp, searcher)
-        + parts[1..].flat_map(left => search(left, line, none, searcher))
+    invariant mentions + _rest.remaining().flat_map(left => search(left, line, none, finder))
+      == search(event, line, stamp, finder)
+        + parts[1..].flat_map(left => search(left, line, none, finder))
 
     // A zeroed block makes an empty part for each of its bytes.
-    if not part.is_empty() { mentions += search(part, line, none, searcher) }
+    if not part.is_empty() { mentions += search(part, line, none, finder) }
   }
 
   mentions
 }
 
-fn search(event: Str, line: Int, stamp: Moment?, searcher: Finder) -> List<Mention> {
-  claim result == searcher.find(event).map(hit => Mention { line, time: stamp, phrase: hit.phrase })
+fn search(event: Str, line: Int, stamp: Moment?, finder: Finder) -> List<Mention> {
+  claim result
+    == finder.find(event).map(hit => Mention { line, time: stamp, phrase_index: hit.phrase_index })
   claim if event.is_empty() { result.is_empty() }
 
-  searcher.find(event).map(hit => Mention { line, time: stamp, phrase: hit.phrase })
+  finder.find(event).map(hit => Mention { line, time: stamp, phrase_index: hit.phrase_index })
 }

@@ -4,10 +4,10 @@ pub const states = "cmd 1 2 3 4 act 1 2 3 4"
 
 // Reads a log, with a table whose only phrase is "drive fault".
 pub fn read(text: [u8]) -> ControllerLog {
-  searcher = Finder.of([Phrase { code: "D1", severity: "minor", text: "drive fault" }])
+  finder = Finder.of([Phrase { code: "D1", severity: "minor", text: "drive fault" }])
     else panic("the table is small")
   var log = ControllerLog.new()
-  for line in text.split('\n') { log.add_line(line, searcher) }
+  for line in text.split('\n') { log.add_line(line, finder) }
   log
 }
 
@@ -18,7 +18,7 @@ pub fn timed_faults(log: ControllerLog) -> List<Moment?> { log.mentions.map(faul
 test "records and events are told apart, and blank lines only count as lines" {
   log = read("2027-01-06T23:00:00Z POINT {states}\n \n2027-01-06T23:00:01Z drive fault")
   expect log.records.map(record => (record.line, record.time)) == [(1, at("2027-01-06T23:00:00Z"))]
-  expect log.mentions == [Mention { line: 3, time: at("2027-01-06T23:00:01Z"), phrase: 0 }]
+  expect log.mentions == [Mention { line: 3, time: at("2027-01-06T23:00:01Z"), phrase_index: 0 }]
   expect log.damaged.is_empty()
 }
 
@@ -26,7 +26,7 @@ test "a line with no time is damaged, and its fault is kept" {
   start = each("", "é", "2027-01-06", "2027-01-06 é", "2027-02-30T00:00:00Z", "23:00:00")
   log = read("{start} drive fault")
   expect log.damaged == [DamagedLine { line: 1, damage: :no_time }]
-  expect log.mentions == [Mention { line: 1, time: none, phrase: 0 }]
+  expect log.mentions == [Mention { line: 1, time: none, phrase_index: 0 }]
 }
 
 test "a record that's cut short is damaged, and its fault is kept" {
@@ -46,7 +46,7 @@ test "a garbled byte anywhere in a time makes the line damaged" {
   place = each(0..29)
   log = read(concat([stamp[..place], [each(0xff, 0xc3, 0)], stamp[place + 1..], " drive fault"]))
   expect log.damaged == [DamagedLine { line: 1, damage: :no_time }]
-  expect log.mentions == [Mention { line: 1, time: none, phrase: 0 }]
+  expect log.mentions == [Mention { line: 1, time: none, phrase_index: 0 }]
 }
 
 test "a line with a stray ESC and other damage is named once, for the other damage" {

@@ -71,9 +71,9 @@ fn read_phrases(file: cli.File) -> List<Phrase> {
   phrases.read_table(text) catch e { fail Failure.bad_input("phrase table: {e.message()}") }
 }
 
-fn read_log(path: Path?, searcher: Finder) -> ControllerLog {
+fn read_log(path: Path?, finder: Finder) -> ControllerLog {
   var night = ControllerLog.new()
-  io.reader_or_stdin(path).each_line(line => night.add_line(line, searcher)) catch e {
+  io.reader_or_stdin(path).each_line(line => night.add_line(line, finder)) catch e {
     fail Failure.bad_input("{e}")
   }
 
@@ -83,16 +83,16 @@ fn read_log(path: Path?, searcher: Finder) -> ControllerLog {
 // Returns the exit code.
 fn run(options: Options) -> u8 {
   // The log is searched for the table's phrases, and that log is published, once, with that table.
-  claim before read_log(_, searcher) {
-    last read_phrases returned rows and searcher.texts == rows.map(row => row.text)
+  claim before read_log(_, finder) {
+    last read_phrases returned phrases and finder.texts == phrases.map(phrase => phrase.text)
   }
 
-  claim before publish(night, rows, view, window) {
+  claim before publish(night, phrases, view, window) {
     publish.calls.size == 0
       and view == options.view()
       and window == options.window()
-      and (last read_log returned read and identical(read, night))
-      and (last read_phrases returned table_rows and table_rows == rows)
+      and (last read_log returned log_read and identical(log_read, night))
+      and (last read_phrases returned table_read and table_read == phrases)
   }
 
   claim if succeeds {
@@ -101,19 +101,20 @@ fn run(options: Options) -> u8 {
 
   claim never uses Stdout except [publish]
 
-  rows = read_phrases(options.phrases)
-  searcher = Finder.of(rows) else fail Failure.bad_input("phrase table: too large to search for")
-  night = read_log(options.log?.path(), searcher)
-  publish(night, rows, options.view(), options.window())
+  phrases = read_phrases(options.phrases)
+  finder = Finder.of(phrases) else fail Failure.bad_input("phrase table: too large to search for")
+  night = read_log(options.log?.path(), finder)
+  publish(night, phrases, options.view(), options.window())
 }
 
 // Names the damaged lines, prints the report and returns the exit code.
-fn publish(night: ControllerLog, rows: [Phrase], view: View, window: Window) -> u8 {
+fn publish(night: ControllerLog, phrases: [Phrase], view: View, window: Window) -> u8 {
   claim if succeeds {
-    tied = anchor.tie(night.faults(window, rows), night.records)
+    tied = anchor.tie(night.faults(window, phrases), night.records)
     match view {
-      :faults => io.printed() == report.render(night, window, tied, rows).bytes
-      :episodes(gap) => io.printed() == report.render_episodes(night, window, tied, rows, gap).bytes
+      :faults => io.printed() == report.render(night, window, tied, phrases).bytes
+      :episodes(gap) =>
+        io.printed() == report.render_episodes(night, window, tied, phrases, gap).bytes
     }
   }
 
@@ -133,10 +134,10 @@ fn publish(night: ControllerLog, rows: [Phrase], view: View, window: Window) -> 
   }
 
   // All of the records are used, since a fault's own may be just before the window.
-  findings = anchor.tie(night.faults(window, rows), night.records)
+  findings = anchor.tie(night.faults(window, phrases), night.records)
   text = match view {
-    :faults => report.render(night, window, findings, rows)
-    :episodes(gap) => report.render_episodes(night, window, findings, rows, gap)
+    :faults => report.render(night, window, findings, phrases)
+    :episodes(gap) => report.render_episodes(night, window, findings, phrases, gap)
   }
 
   io.with_stdout(add => add(text)) catch e {

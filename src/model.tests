@@ -31,17 +31,18 @@ table Word | text: Str {
   quote    | "“2027-01-05T01:00:00Z”→2027-01-05T02:00:00Z"
 }
 
-table Gap | text: Str {
-  space   | " "
-  wide    | " \t"
-  unseen  | "\u{a0}"
-  typeset | "\u{2009} \u{202f}\u{3000}"
-  comma   | ","
-  under   | "_"
-  nothing | ""
+// What parts two words.
+table Separator | text: Str {
+  space         | " "
+  wide          | " \t"
+  no_break      | "\u{a0}"
+  typeset       | "\u{2009} \u{202f}\u{3000}"
+  comma         | ","
+  under         | "_"
+  nothing       | ""
 }
 
-type Words = List<(Word, Gap)> where 1 <= it.size <= 3
+type Words = List<(Word, Separator)> where 1 <= it.size <= 3
 
 // None of these is a color code.
 table Escape | text: Str {
@@ -52,7 +53,7 @@ table Escape | text: Str {
 }
 
 // A piece of an event is a word, or the phrase in some row of the table.
-type Piece = word(Word) | row(u8) | gap(Gap) | not_utf8 | escape(Escape) | nul
+type Piece = word(Word) | row(u8) | separator(Separator) | not_utf8 | escape(Escape) | nul
 
 table Zone | minutes: Int | suffix: Str {
   utc      | 0            | "Z"
@@ -94,7 +95,7 @@ table BadTime | text: Str {
 table Blank | text: Str {
   empty     | ""
   spaces    | " \t"
-  unseen    | "\u{a0}"
+  no_break  | "\u{a0}"
 }
 
 // Each of these stands where a record has "POINT cmd".
@@ -152,15 +153,18 @@ fn Reading.reported(self) -> Text {
   "{angles.join(" ")} {decimal(errors[2], 6)} {decimal(errors[3], 6)}"
 }
 
-// Words are spaced unless a gap comes between them.
+// Words are spaced unless a separator comes between them.
 fn event_bytes(pieces: [Piece], phrases: [Text]) -> List<u8> {
   var bytes = List<u8>()
   for at, piece in pieces {
-    if at > 0 and piece is not :gap(_) and pieces[at - 1] is not :gap(_) { bytes.push(' ') }
+    if at > 0 and piece is not :separator(_) and pieces[at - 1] is not :separator(_) {
+      bytes.push(' ')
+    }
+
     match piece {
       :word(word) => bytes.extend(word.text)
       :row(row) => bytes.extend(phrases[Int(row) % phrases.size].upper_ascii())
-      :gap(gap) => bytes.extend(gap.text)
+      :separator(separator) => bytes.extend(separator.text)
       :not_utf8 => bytes.push(0xff)
       :escape(escape) => bytes.extend(escape.text)
       :nul => bytes.push(0)
@@ -503,7 +507,7 @@ test "the report matches the model, with any table" (
 ) with scenarios {
   var phrases = List<Text>()
   for words in [first] + others {
-    phrase = words.map(((word, gap)) => "{word.text}{gap.text}").join("")
+    phrase = words.map(((word, separator)) => "{word.text}{separator.text}").join("")
 
     // A table that repeats a phrase is refused, which phrases.tests covers.
     if not phrases.any(other => squeezed(other).equals_no_case_ascii(squeezed(phrase))) {

@@ -1,4 +1,4 @@
-fn span(start: Size, end: Size) -> Hit { Hit { start, end, length: end - start, phrase: 0 } }
+fn span(start: Size, end: Size) -> Hit { Hit { start, end, length: end - start, phrase_index: 0 } }
 
 test "a hit inside a longer one is dropped" {
   expect keep_longest([span(3, 14), span(0, 14), span(0, 22)], 30) == [span(0, 22)]

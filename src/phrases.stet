@@ -9,9 +9,9 @@ pub type Meaning = fault | clear | ignore
 pub data Phrase { code: Text, severity: Text, text: Text, counts_as: Meaning = :fault }
 
 // A row as it's written, before its cells are checked.
-data Row { code: Text, severity: Text, phrase: Text, counts_as: Text = "" }
+data CsvRow { code: Text, severity: Text, phrase: Text, counts_as: Text = "" }
 
-Row is csv.Csv
+CsvRow is csv.Csv
 
 pub type TableError =
   | not_csv(message: Text)
@@ -66,7 +66,7 @@ pub fn read_table(text: Str) -> List<Phrase> {
   phrases
 }
 
-fn read_phrase(row: Row, line: Int) -> Phrase {
+fn read_phrase(row: CsvRow, line: Int) -> Phrase {
   counts_as = read_meaning(row.counts_as) else fail TableError.unknown_meaning(line)
   check_cell(row.code, line, "code", may_be_blank: counts_as == :ignore)
   check_cell(row.severity, line, "severity", may_be_blank: counts_as != :fault)
@@ -87,13 +87,13 @@ fn check_cell(cell: Str, line: Int, column: Str, may_be_blank: Bool) {
 }
 
 // Returns each row with the number of the line that it starts on.
-fn read_rows(text: Str) -> List<(Int, Row)> {
+fn read_rows(text: Str) -> List<(Int, CsvRow)> {
   options = csv.RecordOptions { allow_missing: ["counts_as"], trim_cells: true }
-  var rows = List<(Int, Row)>()
+  var rows = List<(Int, CsvRow)>()
   tidied = with_tidy_header(text) catch e { fail TableError.not_csv("{e}") }
   var reader = csv.named_reader(tidied, ',') catch e { fail TableError.not_csv("{e}") }
   {
-    while reader.next() { rows.push((reader.line, reader.decode<Row>(options))) }
+    while reader.next() { rows.push((reader.line, reader.decode<CsvRow>(options))) }
   } catch e {
     fail TableError.not_csv(match e {
       csv.ParseError(error) if error.line > reader.line =>
@@ -106,12 +106,12 @@ fn read_rows(text: Str) -> List<(Int, Row)> {
 }
 
 // Trims the columns' names and puts them in lower case. The CSV reader refuses any repeated name
-// but an empty one, so the repeats are emptied, unless they name one of a Row's columns.
+// but an empty one, so the repeats are emptied, unless they name one of a CsvRow's columns.
 fn with_tidy_header(text: Str) -> Text {
   var reader = csv.reader(text, ',')
   if not reader.next() { return text }
 
-  own_names = csv.column_names<Row>()
+  own_names = csv.column_names<CsvRow>()
   var writer = csv.Writer.for_programs(','), seen = Set<Text>()
   for cell in reader.row {
     name = cell.trim().lower_ascii()

@@ -34,8 +34,8 @@ test "a malformed table is refused" {
 }
 
 test "phrases may share a code" {
-  rows = read_table("{header}D1,minor,drive fault\nD1,minor,drive faulted")
-  expect rows.map(row => row.code) == ["D1", "D1"]
+  phrases = read_table("{header}D1,minor,drive fault\nD1,minor,drive faulted")
+  expect phrases.map(phrase => phrase.code) == ["D1", "D1"]
 }
 
 test "no two stray quotes can lose a row in silence" {
@@ -43,8 +43,8 @@ test "no two stray quotes can lose a row in silence" {
   for second in 0..=text.size {
     for first in 0..=second {
       quoted = "{text[..first]}\"{text[first..second]}\"{text[second..]}"
-      rows = read_table(quoted) catch _ { continue }
-      expect (quoted, rows.size) == (quoted, 3)
+      phrases = read_table(quoted) catch _ { continue }
+      expect (quoted, phrases.size) == (quoted, 3)
     }
   }
 }
@@ -82,8 +82,8 @@ test "counts_as is read in any case, and a blank one means a fault" {
     (" Clear ", Meaning.clear),
     ("iGnore", Meaning.ignore),
   )
-  rows = read_table("code,severity,phrase, Counts_As\nD1,minor,stall,\nD1,minor,halt,{cell}")
-  expect rows.map(row => row.counts_as) == [:fault, meaning]
+  phrases = read_table("code,severity,phrase, Counts_As\nD1,minor,stall,\nD1,minor,halt,{cell}")
+  expect phrases.map(phrase => phrase.counts_as) == [:fault, meaning]
 }
 
 test "any other counts_as is refused, and so is a row with no cell for it" {

@@ -184,7 +184,7 @@ spec fn shows_fault(row: [Text], columns: [Column], fault: Fault, phrases: [Phra
   when = if fault.time is some(moment) { time.format(moment) } else { "unknown" }
   has_cell(row, columns, "time", when)
     and has_cell(row, columns, "line", signed_decimal(fault.line))
-    and phrases.get(fault.phrase) is some(phrase)
+    and phrases.get(fault.phrase_index) is some(phrase)
     and has_cell(row, columns, "code", phrase.code)
     and has_cell(row, columns, "severity", phrase.severity)
     and has_cell(row, columns, "phrase", phrase.text)
@@ -235,7 +235,7 @@ fn anchored_rows(anchored: [Anchored], phrases: [Phrase]) -> List<List<Text>> {
 }
 
 fn fault_cells(fault: Fault, phrases: [Phrase]) -> List<Text> {
-  phrase = fault.row(phrases)
+  phrase = fault.phrase(phrases)
   [time_text(fault.time), "{fault.line}", phrase.code, phrase.severity, phrase.text]
 }
 
@@ -261,7 +261,7 @@ spec fn shows_episode(row: [Text], episode: Episode, track: Track, phrases: [Phr
   unanchored = episode.faults.count(fault => not anchor.has_anchor(fault, track.records))
   has_cell(row, episode_columns, "time", when)
     and has_cell(row, episode_columns, "line", signed_decimal(first.line))
-    and phrases.get(first.phrase) is some(phrase)
+    and phrases.get(first.phrase_index) is some(phrase)
     and has_cell(row, episode_columns, "code", phrase.code)
     and has_cell(row, episode_columns, "phrase", phrase.text)
     and has_cell(row, episode_columns, "faults", signed_decimal(episode.faults.size))
@@ -288,7 +288,7 @@ fn episode_rows(grouped: [Episode], track: Track, phrases: [Phrase]) -> List<Lis
 
 fn episode_cells(episode: Episode, track: Track, phrases: [Phrase]) -> List<Text> {
   first = episode.first()
-  phrase = first.row(phrases)
+  phrase = first.phrase(phrases)
   anchors = track.anchors(episode.faults)
   [
     time_text(first.time),
