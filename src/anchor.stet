@@ -1,5 +1,5 @@
 // Ties each fault to the pointing record just before it.
-import ./log { Mention }
+import ./mention { Mention, in_time_order, is_before }
 import ./pointing { Record }
 
 pub const max_age = 2s
@@ -40,16 +40,6 @@ pub spec fn is_anchor(record: Record, fault: Fault, records: [Record]) -> Bool {
 
 pub spec fn has_anchor(fault: Fault, records: [Record]) -> Bool {
   any record in records { is_recent(record, fault) }
-}
-
-// A fault with no time comes after all that have one.
-pub spec fn is_before(a: Fault, b: Fault) -> Bool {
-  a.time is some(first) and (b.time is none or (b.time is some(second) and first < second))
-}
-
-// Those with the same time keep their order, and those with no time come last.
-pub fn in_time_order(mentions: [Mention]) -> List<Mention> {
-  mentions.sorted_by(mention => (mention.time is none, mention.time else Moment.epoch()))
 }
 
 // Neither list has to be in order of time.

@@ -1,6 +1,6 @@
 // Groups the faults that chatter into one episode for each incident.
 import ./anchor { Fault }
-import ./log { Mention, counts_as }
+import ./mention { Mention, counts_as, in_time_order, is_before }
 import ./phrases { Phrase }
 
 pub type Episode {
@@ -62,9 +62,9 @@ spec fn is_rightly_cleared(episode: Episode, mentions: [Mention], phrases: [Phra
 
 // It starts no earlier than the other, and couldn't have joined it.
 spec fn comes_after(episode: Episode, other: Episode, phrases: [Phrase], gap: Duration) -> Bool {
-  not anchor.is_before(episode.first(), other.first())
+  not is_before(episode.first(), other.first())
     and if share_code(episode.first(), other.first(), phrases) {
-      not anchor.is_before(episode.first(), other.last()) and match other.cleared {
+      not is_before(episode.first(), other.last()) and match other.cleared {
         some(cleared) =>
           episode.first().time is none or (episode.first().time is some(start) and cleared <= start)
         none => not follows(other.last(), episode.first(), gap)
@@ -78,13 +78,13 @@ spec fn heeds(episodes: [Episode], at: Int, clear: Mention, phrases: [Phrase]) -
   episode = episodes.get(at) else return false
   if counts_as(clear, :clear, phrases)
       and share_code(episode.first(), clear, phrases)
-      and anchor.is_before(episode.first(), clear)
+      and is_before(episode.first(), clear)
       and clear.time is some(time) {
-    not anchor.is_before(clear, episode.last())
+    not is_before(clear, episode.last())
       and ((episode.cleared is some(cleared) and cleared <= time)
         or any next in at + 1..episodes.size {
           share_code(episodes[next].first(), clear, phrases)
-            and not anchor.is_before(clear, episodes[next].first())
+            and not is_before(clear, episodes[next].first())
         })
   }
 }
@@ -118,7 +118,7 @@ pub fn group(mentions: [Mention], phrases: [Phrase], gap: Duration) -> List<Epis
 
   var episodes = List<Episode>()
   var latest = Map<Text, Int>()  // the index of each code's latest episode
-  in_order = anchor.in_time_order(mentions)
+  in_order = in_time_order(mentions)
   for done, mention in in_order {
     invariant every code, at in latest {
       0 <= at < episodes.size and has_code(episodes[at].first(), code, phrases)
@@ -145,7 +145,7 @@ pub fn group(mentions: [Mention], phrases: [Phrase], gap: Duration) -> List<Epis
     // Nothing that's still to come is earlier than what's in an episode.
     invariant every episode in episodes {
       every later in in_order[done..] {
-        not anchor.is_before(later, episode.first()) and not anchor.is_before(later, episode.last())
+        not is_before(later, episode.first()) and not is_before(later, episode.last())
       }
     }
 

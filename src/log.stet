@@ -2,10 +2,9 @@
 import ./cleaning
 import ./color
 import ./finder { Finder }
-import ./phrases { Meaning, Phrase }
+import ./mention { Mention, mentions_in, nul }
 import ./pointing { Record }
 import ./run_on
-import ./window { Window, is_within }
 import ./times { split_time }
 
 pub table Damage | message: Str {
@@ -16,29 +15,7 @@ pub table Damage | message: Str {
   nul            | "it holds a NUL, so part of the log may be lost"
 }
 
-// A power cut leaves a run of these in place of what was written.
-const nul: Ascii = 0
-
 pub data DamagedLine { line: Int, damage: Damage }
-
-// One of the table's phrases, where it was found in the log.
-pub data Mention {
-  line: Int,
-  time: Moment?,       // none if its line has no time that can be read
-  phrase_index: Size,  // the phrase's index in the table
-}
-
-pub fn Mention.phrase(self, phrases: [Phrase]) -> read Phrase {
-  phrases.get(@phrase_index) else panic("a mention's phrase is from this table")
-}
-
-pub spec fn counts_as(mention: Mention, meaning: Meaning, phrases: [Phrase]) -> Bool {
-  phrases.get(mention.phrase_index) is some(phrase) and phrase.counts_as == meaning
-}
-
-pub spec fn faults_among(mentions: [Mention], phrases: [Phrase]) -> [Mention] {
-  mentions.filter(mention => counts_as(mention, :fault, phrases))
-}
 
 // Only `add_line` can change a log, so its claims hold for each line of every log.
 pub type ControllerLog {
@@ -53,52 +30,6 @@ pub fn ControllerLog.new() -> ControllerLog {
   claim result.mentions.is_empty() and result.damaged.is_empty()
 
   ControllerLog {}
-}
-
-// Returns the window's mentions, in the log's order.
-pub fn ControllerLog.mentions_within(self, window: Window) -> List<Mention> {
-  claim result == @mentions.filter(mention => is_within(mention.time, window))
-  claim if window == Window {} { result == @mentions }
-
-  @mentions.filter(mention => window.has(mention.time))
-}
-
-// Returns the window's mentions that count as faults, in the log's order.
-pub fn ControllerLog.faults(self, window: Window, phrases: [Phrase]) -> List<Mention> {
-  claim result == faults_among(@mentions_within(window), phrases)
-  claim every one: Mention {
-    result.count(fault => fault == one)
-      == if is_within(one.time, window) {
-        faults_among(@mentions, phrases).count(fault => fault == one)
-      } else {
-        0
-      }
-  }
-
-  // A fault with no time could be from any pass, so no window leaves it out.
-  claim every fault in faults_among(@mentions, phrases) {
-    if fault.time is none { result.has(fault) }
-  }
-
-  @mentions_within(window).filter(mention => mention.phrase(phrases).counts_as == :fault)
-}
-
-// When one window ends where the next begins, a fault in their span is in one and not the other, as
-// often as it's in the log.
-pub proof fn windows_that_meet(
-  night: ControllerLog,
-  phrases: [Phrase],
-  first: Window,
-  next: Window,
-  fault: Mention,
-) {
-  require first.to is not none and first.to == next.from
-  require fault.time is not none and is_within(fault.time, Window { from: first.from, to: next.to })
-
-  spec in_first = faults_among(night.mentions_within(first), phrases).count(one => one == fault)
-  spec in_next = faults_among(night.mentions_within(next), phrases).count(one => one == fault)
-  claim in_first + in_next == faults_among(night.mentions, phrases).count(one => one == fault)
-  claim in_first == 0 or in_next == 0
 }
 
 // Takes a line as it was logged, with any color codes or unseen characters.
@@ -200,37 +131,4 @@ pub fn ControllerLog.add_line(edit self, bytes: [u8], finder: Finder) {
 
   // A damaged line is searched too, since it may still name a fault.
   @mentions += mentions_in(whole, line, finder)
-}
-
-fn mentions_in(text: Str, line: Int, finder: Finder) -> List<Mention> {
-  // Each part between NULs is searched, and only the first has a time, which is read from it alone.
-  spec parts = text.split(0).list()
-  claim result
-    == search(split_time(parts[0]).1, line, split_time(parts[0]).0, finder)
-      + parts[1..].flat_map(part => search(part, line, none, finder))
-
-  (first, rest) = text.cut(nul)
-  (stamp, event) = split_time(first)
-  var mentions = search(event, line, stamp, finder)
-  after_nul = rest else return mentions
-  prove parts == [first.bytes] + after_nul.parts(0)
-  prove parts[1..] == after_nul.parts(0)
-  for part in after_nul.split(nul) {
-    invariant mentions + _rest.remaining().flat_map(left => search(left, line, none, finder))
-      == search(event, line, stamp, finder)
-        + parts[1..].flat_map(left => search(left, line, none, finder))
-
-    // A zeroed block makes an empty part for each of its bytes.
-    if not part.is_empty() { mentions += search(part, line, none, finder) }
-  }
-
-  mentions
-}
-
-fn search(event: Str, line: Int, stamp: Moment?, finder: Finder) -> List<Mention> {
-  claim result
-    == finder.find(event).map(hit => Mention { line, time: stamp, phrase_index: hit.phrase_index })
-  claim if event.is_empty() { result.is_empty() }
-
-  finder.find(event).map(hit => Mention { line, time: stamp, phrase_index: hit.phrase_index })
 }

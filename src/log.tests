@@ -1,4 +1,5 @@
 import time
+import ./phrases { Phrase }
 
 pub const states = "cmd 1 2 3 4 act 1 2 3 4"
 

@@ -110,7 +110,7 @@ fn run(options: Options) -> u8 {
 // Names the damaged lines, prints the report and returns the exit code.
 fn publish(night: ControllerLog, phrases: [Phrase], view: View, window: Window) -> u8 {
   claim if succeeds {
-    tied = anchor.tie(night.faults(window, phrases), night.records)
+    tied = anchor.tie(window.select_faults(night.mentions, phrases), night.records)
     match view {
       :faults => io.printed() == report.render(night, window, tied, phrases).bytes
       :episodes(gap) =>
@@ -134,7 +134,7 @@ fn publish(night: ControllerLog, phrases: [Phrase], view: View, window: Window) 
   }
 
   // All of the records are used, since a fault's own may be just before the window.
-  findings = anchor.tie(night.faults(window, phrases), night.records)
+  findings = anchor.tie(window.select_faults(night.mentions, phrases), night.records)
   text = match view {
     :faults => report.render(night, window, findings, phrases)
     :episodes(gap) => report.render_episodes(night, window, findings, phrases, gap)

@@ -4,8 +4,8 @@
 pub data Hit {
   start: Size,
   end: Size,
-  length: Size,        // in characters
-  phrase_index: Size,  // the phrase's index in the table
+  length: Size,  // in characters
+  phrase_index: Size,
 } where start < end
 
 spec fn overlaps(a: Hit, b: Hit) -> Bool { a.start < b.end and b.start < a.end }

@@ -3,7 +3,8 @@ import time
 import unicode { Align }
 import ./anchor { Anchored, Fault, Findings, Track }
 import ./episodes { Episode }
-import ./log { ControllerLog, faults_among }
+import ./log { ControllerLog }
+import ./mention { faults_among }
 import ./phrases { Phrase }
 import ./pointing
 import ./window { Window, is_within }
@@ -52,7 +53,7 @@ const unanchored_title: Text =
 
 pub fn render(night: ControllerLog, window: Window, findings: Findings, phrases: [Phrase]) -> Text {
   // The summary counts as many faults as there are rows.
-  proved require faults_among(night.mentions_within(window), phrases).size
+  proved require faults_among(window.select(night.mentions), phrases).size
     == findings.anchored.size + findings.unanchored.size
   claim result
     == summary(night, window, findings)
@@ -75,13 +76,13 @@ pub fn render_episodes(
   phrases: [Phrase],
   gap: Duration,
 ) -> Text {
-  proved require faults_among(night.mentions_within(window), phrases).size
+  proved require faults_among(window.select(night.mentions), phrases).size
     == findings.anchored.size + findings.unanchored.size
   proved require findings.unanchored.size
-    == faults_among(night.mentions_within(window), phrases)
+    == faults_among(window.select(night.mentions), phrases)
       .count(fault => not anchor.has_anchor(fault, night.records))
 
-  spec listed = episodes.group(night.mentions_within(window), phrases, gap)
+  spec listed = episodes.group(window.select(night.mentions), phrases, gap)
   claim result
     == summary(night, window, findings)
       + ", "
@@ -100,10 +101,10 @@ pub fn render_episodes(
     episode => episode.faults.count(fault => not anchor.has_anchor(fault, night.records))
   ) == findings.unanchored.size
 
-  grouped = episodes.group(night.mentions_within(window), phrases, gap)
+  grouped = episodes.group(window.select(night.mentions), phrases, gap)
   proof episodes.counts_add_up(
     grouped,
-    faults_among(night.mentions_within(window), phrases),
+    faults_among(window.select(night.mentions), phrases),
     fault => not anchor.has_anchor(fault, night.records),
   )
   rows = episode_rows(grouped, Track.of(night.records), phrases)
