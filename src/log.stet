@@ -7,12 +7,13 @@ import ./pointing { Record }
 import ./run_on
 import ./times { split_time }
 
+// A line is only named for the first of these that it has.
 pub table Damage | message: Str {
+  run_on         | "another line has run into it, so no pointing record in it is used"
   no_time        | "no time can be read at the start of the line"
   bad_record     | "not used as a pointing record: expected TIME POINT cmd, 4 numbers, act, 4 numbers"
-  run_on         | "another line has run into it, so no pointing record in it is used"
   stray_esc      | "it has an ESC that doesn't start a color code, and may hide a fault"
-  nul            | "it holds a NUL, so part of the log may be lost"
+  zeroed         | "it holds a NUL, so part of the log may be lost"
 }
 
 pub data DamagedLine { line: Int, damage: Damage }
@@ -56,15 +57,13 @@ pub fn ControllerLog.add_line(edit self, bytes: [u8], finder: Finder) {
     if read_record is some(record) { old @records + [record] } else { old @records },
   )
 
-  // Any other line is searched, and each phrase that's found is one mention, with the line's time.
-  // Lines that ran together are searched one by one.
+  // Any other line is searched, and each phrase that's found is one mention. `mentions_in` says
+  // which have the line's time. Lines that ran together are searched one by one.
   claim @mentions
     == if is_blank or read_record is not none {
       old @mentions
-    } else if is_run_on {
-      old @mentions + run_on_lines.flat_map(part => mentions_in(part, @line_count, finder))
     } else {
-      old @mentions + mentions_in(logged, @line_count, finder)
+      old @mentions + run_on_lines.flat_map(part => mentions_in(part, @line_count, finder))
     }
 
   // A line is noted as damaged, once, exactly if another ran into it, its time or its record can't
@@ -79,7 +78,7 @@ pub fn ControllerLog.add_line(edit self, bytes: [u8], finder: Finder) {
     } else if not is_blank and not is_record_line and logged.has(color.esc) {
       old @damaged + [DamagedLine { line: @line_count, damage: :stray_esc }]
     } else if logged.has(0) {
-      old @damaged + [DamagedLine { line: @line_count, damage: :nul }]
+      old @damaged + [DamagedLine { line: @line_count, damage: :zeroed }]
     } else {
       old @damaged
     }
@@ -102,33 +101,44 @@ pub fn ControllerLog.add_line(edit self, bytes: [u8], finder: Finder) {
 
   @line_count += 1
   line = @line_count
-  whole = cleaning.line_text(bytes)
-  if whole.is_blank() { return }
+  text = cleaning.line_text(bytes)
+  if text.is_blank() { return }
 
-  parts = run_on.split(whole.trim_start())
-  if parts.size > 1 {
-    @damaged.push(DamagedLine { line, damage: :run_on })
-    @mentions += parts.flat_map(part => mentions_in(part, line, finder))
-    return
-  }
-
-  (stamp, text) = split_time(whole)
-  match stamp {
-    none => @damaged.push(DamagedLine { line, damage: :no_time })
-    some(moment) => if pointing.is_record(text) {
-      if not whole.has(nul) and pointing.parse_record(line, moment, text) is some(record) {
-        @records.push(record)
-        return
-      }
-
-      @damaged.push(DamagedLine { line, damage: :bad_record })
-    } else if whole.has(color.esc) {
-      @damaged.push(DamagedLine { line, damage: :stray_esc })
-    } else if whole.has(nul) {
-      @damaged.push(DamagedLine { line, damage: :nul })
+  parts = run_on.split(text.trim_start())
+  var kind = classify(text, line, is_run_on: parts.size > 1)
+  if text.has(nul) { kind = :damaged(damage_with_nul(kind)) }
+  match kind {
+    :record(record) => {
+      @records.push(record)
+      return
     }
+    :damaged(damage) => @damaged.push(DamagedLine { line, damage })
+    :event => {}
   }
 
   // A damaged line is searched too, since it may still name a fault.
-  @mentions += mentions_in(whole, line, finder)
+  @mentions += parts.flat_map(part => mentions_in(part, line, finder))
+}
+
+type LineKind = record(Record) | event | damaged(Damage)
+
+// Takes a line that isn't blank, and returns at the first damage that it finds.
+fn classify(text: Str, line: Int, is_run_on: Bool) -> LineKind {
+  if is_run_on { return :damaged(:run_on) }
+  (some(moment), rest) = split_time(text) else return :damaged(:no_time)
+  if pointing.is_record(rest) {
+    record = pointing.parse_record(line, moment, rest) else return :damaged(:bad_record)
+    return :record(record)
+  }
+
+  if text.has(color.esc) { :damaged(:stray_esc) } else { :event }
+}
+
+// A line that holds a NUL is damaged, however sound the rest of it looks.
+fn damage_with_nul(kind: LineKind) -> Damage {
+  match kind {
+    :damaged(earlier) => earlier
+    :record(_) => :bad_record
+    :event => :zeroed
+  }
 }

@@ -54,12 +54,12 @@ pub fn mentions_in(text: Str, line: Int, finder: Finder) -> List<Mention> {
 }
 
 fn search_between_nuls(text: Str, line: Int, finder: Finder) -> List<Mention> {
-  claim result == text.split(0).list().flat_map(part => search(part, line, none, finder))
+  claim result == text.parts(0).flat_map(part => search(part, line, none, finder))
 
   var mentions = List<Mention>()
   for part in text.split(nul) {
     invariant mentions + _rest.remaining().flat_map(left => search(left, line, none, finder))
-      == text.split(0).list().flat_map(left => search(left, line, none, finder))
+      == text.parts(0).flat_map(left => search(left, line, none, finder))
 
     // A zeroed block makes an empty part for each of its bytes.
     if not part.is_empty() { mentions += search(part, line, none, finder) }
