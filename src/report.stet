@@ -181,14 +181,20 @@ spec fn has_cell(row: [Text], columns: [Column], heading: Str, text: [u8]) -> Bo
     and any at in 0..columns.size { columns[at].0 == heading and row[at] == text }
 }
 
-spec fn shows_fault(row: [Text], columns: [Column], fault: Fault, phrases: [Phrase]) -> Bool {
+// Both reports name a fault in these four cells.
+spec fn names_fault(row: [Text], columns: [Column], fault: Fault, phrases: [Phrase]) -> Bool {
   when = if fault.time is some(moment) { time.format(moment) } else { "unknown" }
   has_cell(row, columns, "time", when)
     and has_cell(row, columns, "line", signed_decimal(fault.line))
     and phrases.get(fault.phrase_index) is some(phrase)
     and has_cell(row, columns, "code", phrase.code)
-    and has_cell(row, columns, "severity", phrase.severity)
     and has_cell(row, columns, "phrase", phrase.text)
+}
+
+spec fn shows_fault(row: [Text], columns: [Column], fault: Fault, phrases: [Phrase]) -> Bool {
+  names_fault(row, columns, fault, phrases)
+    and phrases.get(fault.phrase_index) is some(phrase)
+    and has_cell(row, columns, "severity", phrase.severity)
 }
 
 // Returns a row for each fault.
@@ -208,7 +214,7 @@ fn anchored_rows(anchored: [Anchored], phrases: [Phrase]) -> List<List<Text>> {
     shows_fault(row, anchored_columns, tied.fault, phrases)
       and has_cell(row, anchored_columns, "record", signed_decimal(tied.record.line))
       and tied.fault.time is some(moment)
-      and has_cell(row, anchored_columns, "age", age_text(moment - tied.record.time))
+      and has_cell(row, anchored_columns, "age", duration_text(moment - tied.record.time))
       and has_cell(row, anchored_columns, "az", fixed(actual.azimuth, 4))
       and has_cell(row, anchored_columns, "el", fixed(actual.elevation, 4))
       and has_cell(row, anchored_columns, "az_err", fixed(actual.azimuth - commanded.azimuth, 4))
@@ -236,8 +242,13 @@ fn anchored_rows(anchored: [Anchored], phrases: [Phrase]) -> List<List<Text>> {
 }
 
 fn fault_cells(fault: Fault, phrases: [Phrase]) -> List<Text> {
+  leading_cells(fault, fault.phrase(phrases).severity, phrases)
+}
+
+// Every row starts with these, under `fault_columns`. An episode's may have several severities.
+fn leading_cells(fault: Fault, take severity: Text, phrases: [Phrase]) -> List<Text> {
   phrase = fault.phrase(phrases)
-  [time_text(fault.time), "{fault.line}", phrase.code, phrase.severity, phrase.text]
+  [time_text(fault.time), "{fault.line}", phrase.code, severity, phrase.text]
 }
 
 fn pointing_cells(tied: Anchored) -> List<Text> {
@@ -246,7 +257,7 @@ fn pointing_cells(tied: Anchored) -> List<Text> {
   error = record.error()
   [
     "{record.line}",
-    age_text(age),
+    duration_text(age),
     fixed(record.actual.azimuth, angle_places),
     fixed(record.actual.elevation, angle_places),
     fixed(error.azimuth, angle_places),
@@ -258,13 +269,8 @@ fn pointing_cells(tied: Anchored) -> List<Text> {
 
 spec fn shows_episode(row: [Text], episode: Episode, track: Track, phrases: [Phrase]) -> Bool {
   first = episode.first()
-  when = if first.time is some(moment) { time.format(moment) } else { "unknown" }
   unanchored = episode.faults.count(fault => not anchor.has_anchor(fault, track.records))
-  has_cell(row, episode_columns, "time", when)
-    and has_cell(row, episode_columns, "line", signed_decimal(first.line))
-    and phrases.get(first.phrase_index) is some(phrase)
-    and has_cell(row, episode_columns, "code", phrase.code)
-    and has_cell(row, episode_columns, "phrase", phrase.text)
+  names_fault(row, episode_columns, first, phrases)
     and has_cell(row, episode_columns, "faults", signed_decimal(episode.faults.size))
     and has_cell(row, episode_columns, "unanchored", signed_decimal(unanchored))
     and shows_time_to(row, "span", first, episode.last().time)
@@ -273,7 +279,7 @@ spec fn shows_episode(row: [Text], episode: Episode, track: Track, phrases: [Phr
 
 spec fn shows_time_to(row: [Text], heading: Str, first: Fault, time: Moment?) -> Bool {
   if first.time is some(start) and time is some(end) {
-    start <= end and has_cell(row, episode_columns, heading, age_text(end - start))
+    start <= end and has_cell(row, episode_columns, heading, duration_text(end - start))
   } else {
     has_cell(row, episode_columns, heading, "-")
   }
@@ -289,14 +295,8 @@ fn episode_rows(grouped: [Episode], track: Track, phrases: [Phrase]) -> List<Lis
 
 fn episode_cells(episode: Episode, track: Track, phrases: [Phrase]) -> List<Text> {
   first = episode.first()
-  phrase = first.phrase(phrases)
   anchors = track.anchors(episode.faults)
-  [
-    time_text(first.time),
-    "{first.line}",
-    phrase.code,
-    episode.severities(phrases).join("/"),
-    phrase.text,
+  leading_cells(first, episode.severities(phrases).join("/"), phrases) + [
     "{episode.faults.size}",
     "{episode.faults.size - anchors.size}",
     elapsed_text(first.time, episode.last().time),
@@ -315,7 +315,7 @@ fn time_text(when: Moment?) -> Text {
 fn elapsed_text(from: Moment?, to: Moment?) -> Text {
   proved require if from is some(start) and to is some(end) { start <= end }
 
-  if from is some(start) and to is some(end) { age_text(end - start) } else { "-" }
+  if from is some(start) and to is some(end) { duration_text(end - start) } else { "-" }
 }
 
 fn angle_text(angle: F64?) -> Text {
@@ -323,15 +323,15 @@ fn angle_text(angle: F64?) -> Text {
 }
 
 // This rounds in whole numbers, since a float can't hold most halves of a millisecond.
-fn age_text(age: Duration) -> Text {
-  require age >= 0s
+fn duration_text(duration: Duration) -> Text {
+  require duration >= 0s
   claim every nearest: Size {
-    if -500 <= age.micros() - nearest * 1000 < 500 {
+    if -500 <= duration.micros() - nearest * 1000 < 500 {
       result == signed_decimal(nearest / 1000) + "." + zero_padded(nearest % 1000, 3) + "s"
     }
   }
 
-  ms = (age.micros() + 500) / 1000
+  ms = (duration.micros() + 500) / 1000
   "{ms / 1000}.{(ms % 1000).zero_pad(3)}s"
 }
 

@@ -18,11 +18,11 @@ test "a half that a float can't hold goes to the side that it was stored on" {
   expect fixed(0.00025, 4) == "0.0003"
 }
 
-test "half a millisecond of age always rounds up" {
-  expect age_text(0s) == "0.000s"
-  expect age_text(499us) == "0.000s"
-  expect age_text(500us) == "0.001s"
-  expect age_text(500_500us) == "0.501s"  // As a float, this is just under 0.5005.
-  expect age_text(1_000_500us) == "1.001s"
-  expect age_text(each(1_999_500us, 2s)) == "2.000s"
+test "half a millisecond always rounds up" {
+  expect duration_text(0s) == "0.000s"
+  expect duration_text(499us) == "0.000s"
+  expect duration_text(500us) == "0.001s"
+  expect duration_text(500_500us) == "0.501s"  // As a float, this is just under 0.5005.
+  expect duration_text(1_000_500us) == "1.001s"
+  expect duration_text(each(1_999_500us, 2s)) == "2.000s"
 }
