@@ -7,7 +7,6 @@ import cli
 import io
 import system
 import time
-import ./anchor
 import ./finder { Finder }
 import ./log { ControllerLog }
 import ./phrases { Phrase }
@@ -110,11 +109,9 @@ fn run(options: Options) -> u8 {
 // Names the damaged lines, prints the report and returns the exit code.
 fn publish(night: ControllerLog, phrases: [Phrase], view: View, window: Window) -> u8 {
   claim if succeeds {
-    tied = anchor.tie(window.select_faults(night.mentions, phrases), night.records)
     match view {
-      :faults => io.printed() == report.render(night, window, tied, phrases).bytes
-      :episodes(gap) =>
-        io.printed() == report.render_episodes(night, window, tied, phrases, gap).bytes
+      :faults => io.printed() == report.render_faults(night, window, phrases).bytes
+      :episodes(gap) => io.printed() == report.render_episodes(night, window, phrases, gap).bytes
     }
   }
 
@@ -133,11 +130,9 @@ fn publish(night: ControllerLog, phrases: [Phrase], view: View, window: Window) 
     io.print_error("faultsort: log line {damaged.line}: {damaged.damage.message}")
   }
 
-  // All of the records are used, since a fault's own may be just before the window.
-  findings = anchor.tie(window.select_faults(night.mentions, phrases), night.records)
   text = match view {
-    :faults => report.render(night, window, findings, phrases)
-    :episodes(gap) => report.render_episodes(night, window, findings, phrases, gap)
+    :faults => report.render_faults(night, window, phrases)
+    :episodes(gap) => report.render_episodes(night, window, phrases, gap)
   }
 
   io.with_stdout(add => add(text)) catch e {

@@ -1,12 +1,12 @@
-// Lays out the findings as plain text.
+// Makes the two reports, and lays them out as plain text.
 import time
 import unicode { Align }
-import ./anchor { Anchored, Fault, Findings, Track }
+import ./anchor { Anchored, Fault, Track, has_anchor }
 import ./episodes { Episode }
 import ./log { ControllerLog }
 import ./mention { faults_among }
 import ./phrases { Phrase }
-import ./pointing
+import ./pointing { Record }
 import ./window { Window, is_within }
 
 const angle_places = 4
@@ -51,64 +51,63 @@ const anchored_title = "Anchored faults (errors are actual minus commanded, in d
 const unanchored_title: Text =
   "Unanchored faults (no pointing record in the {anchor.max_age} before)"
 
-pub fn render(night: ControllerLog, window: Window, findings: Findings, phrases: [Phrase]) -> Text {
-  // The summary counts as many faults as there are rows.
-  proved require faults_among(window.select(night.mentions), phrases).size
-    == findings.anchored.size + findings.unanchored.size
+// Gives the summary, and then a row for each of the window's faults.
+pub fn render_faults(night: ControllerLog, window: Window, phrases: [Phrase]) -> Text {
+  spec listed = window.select_faults(night.mentions, phrases)
+  spec tied = anchor.tie(listed, night.records)
   claim result
-    == summary(night, window, findings)
+    == summary(night, window, listed.size, tied.unanchored.size)
       + "\n\n"
-      + section(anchored_title, anchored_columns, anchored_rows(findings.anchored, phrases))
+      + section(anchored_title, anchored_columns, anchored_rows(tied.anchored, phrases))
       + "\n"
-      + section(unanchored_title, fault_columns, unanchored_rows(findings.unanchored, phrases))
+      + section(unanchored_title, fault_columns, unanchored_rows(tied.unanchored, phrases))
 
+  // All of the records are used, since a fault's own may be just before the window.
+  findings = anchor.tie(window.select_faults(night.mentions, phrases), night.records)
+  fault_count = findings.anchored.size + findings.unanchored.size
   anchored = section(anchored_title, anchored_columns, anchored_rows(findings.anchored, phrases))
   unanchored =
     section(unanchored_title, fault_columns, unanchored_rows(findings.unanchored, phrases))
-  "{summary(night, window, findings)}\n\n{anchored}\n{unanchored}"
+  "{summary(night, window, fault_count, findings.unanchored.size)}\n\n{anchored}\n{unanchored}"
 }
 
-// Gives the same summary as `render`, and then the episodes in place of its two tables.
+// Gives the same summary as `render_faults`, and then the episodes in place of its two tables.
 pub fn render_episodes(
   night: ControllerLog,
   window: Window,
-  findings: Findings,
   phrases: [Phrase],
   gap: Duration,
 ) -> Text {
-  proved require faults_among(window.select(night.mentions), phrases).size
-    == findings.anchored.size + findings.unanchored.size
-  proved require findings.unanchored.size
-    == faults_among(window.select(night.mentions), phrases)
-      .count(fault => not anchor.has_anchor(fault, night.records))
-
-  spec listed = episodes.group(window.select(night.mentions), phrases, gap)
+  spec selected = window.select(night.mentions)
+  spec faults = faults_among(selected, phrases)
+  spec unanchored = faults.count(fault => not has_anchor(fault, night.records))
+  spec listed = episodes.group(selected, phrases, gap)
   claim result
-    == summary(night, window, findings)
+    == summary(night, window, faults.size, unanchored)
       + ", "
       + counted(listed.size, "episode")
       + "\n\n"
       + section(
         episodes_title(gap),
         episode_columns,
-        episode_rows(listed, Track.of(night.records), phrases),
+        episode_table(listed, Track.of(night.records), phrases).rows,
       )
 
   // The episodes' counts add up to the summary's.
-  claim listed.sum(episode => episode.faults.size)
-    == findings.anchored.size + findings.unanchored.size
-  claim listed.sum(
-    episode => episode.faults.count(fault => not anchor.has_anchor(fault, night.records))
-  ) == findings.unanchored.size
+  claim listed.sum(episode => episode.faults.size) == faults.size
+  claim listed.sum(episode => episode.faults.count(fault => not has_anchor(fault, night.records)))
+    == unanchored
 
   grouped = episodes.group(window.select(night.mentions), phrases, gap)
-  proof episodes.counts_add_up(
-    grouped,
-    faults_among(window.select(night.mentions), phrases),
-    fault => not anchor.has_anchor(fault, night.records),
-  )
-  rows = episode_rows(grouped, Track.of(night.records), phrases)
-  "{summary(night, window, findings)}, {grouped.size.with_noun("episode", "episodes")}\n\n"
+  track = Track.of(night.records)
+  proof episodes.counts_add_up(grouped, faults, fault => not has_anchor(fault, night.records))
+  proof episodes.counts_add_up(grouped, faults, fault => not has_anchor(fault, track.records))
+  fault_count = grouped.sum(episode => episode.faults.size)
+  EpisodeTable { rows, unanchored_count } = episode_table(grouped, track, phrases)
+  prove fault_count == faults.size
+  prove unanchored_count == unanchored
+  "{summary(night, window, fault_count, unanchored_count)}, "
+    + "{grouped.size.with_noun("episode", "episodes")}\n\n"
     + section(episodes_title(gap), episode_columns, rows)
 }
 
@@ -133,7 +132,7 @@ spec fn counted(count: Int, noun: [u8]) -> [u8] {
 }
 
 // The window's line, if there is one, comes first.
-fn summary(night: ControllerLog, window: Window, findings: Findings) -> Text {
+fn summary(night: ControllerLog, window: Window, fault_count: Int, unanchored_count: Int) -> Text {
   claim result
     == window_line(window)
       + counted(night.line_count, "line")
@@ -142,18 +141,18 @@ fn summary(night: ControllerLog, window: Window, findings: Findings) -> Text {
       + " damaged), "
       + counted(night.records.count(record => is_within(record.time, window)), "pointing record")
       + ", "
-      + counted(findings.anchored.size + findings.unanchored.size, "fault")
+      + counted(fault_count, "fault")
       + " ("
-      + decimal_with_commas(findings.unanchored.size)
+      + decimal_with_commas(unanchored_count)
       + " unanchored)"
 
   lines = night.line_count.with_noun("line", "lines")
   records = night.records
     .count(record => window.has(record.time))
     .with_noun("pointing record", "pointing records")
-  faults = (findings.anchored.size + findings.unanchored.size).with_noun("fault", "faults")
+  faults = fault_count.with_noun("fault", "faults")
   "{window_line(window)}{lines} ({night.damaged.size.with_commas()} damaged), {records}, "
-    + "{faults} ({findings.unanchored.size.with_commas()} unanchored)"
+    + "{faults} ({unanchored_count.with_commas()} unanchored)"
 }
 
 fn section(title: Str, columns: [Column], take rows: List<List<Text>>) -> Text {
@@ -269,7 +268,7 @@ fn pointing_cells(tied: Anchored) -> List<Text> {
 
 spec fn shows_episode(row: [Text], episode: Episode, track: Track, phrases: [Phrase]) -> Bool {
   first = episode.first()
-  unanchored = episode.faults.count(fault => not anchor.has_anchor(fault, track.records))
+  unanchored = episode.faults.count(fault => not has_anchor(fault, track.records))
   names_fault(row, episode_columns, first, phrases)
     and has_cell(row, episode_columns, "faults", signed_decimal(episode.faults.size))
     and has_cell(row, episode_columns, "unanchored", signed_decimal(unanchored))
@@ -285,17 +284,32 @@ spec fn shows_time_to(row: [Text], heading: Str, first: Fault, time: Moment?) ->
   }
 }
 
-// Returns a row for each episode.
-fn episode_rows(grouped: [Episode], track: Track, phrases: [Phrase]) -> List<List<Text>> {
-  claim result.size == grouped.size
-  claim every at, episode in grouped { shows_episode(result[at], episode, track, phrases) }
+// A row for each episode, and how many unanchored faults they have in all.
+data EpisodeTable { rows: List<List<Text>>, unanchored_count: Int }
 
-  grouped.map(episode => episode_cells(episode, track, phrases))
+fn episode_table(grouped: [Episode], track: Track, phrases: [Phrase]) -> EpisodeTable {
+  proved require grouped.sum(episode => episode.faults.size) <= Int.max_value()
+  claim result.rows.size == grouped.size
+  claim every at, episode in grouped { shows_episode(result.rows[at], episode, track, phrases) }
+  claim result.unanchored_count
+    == grouped.sum(episode => episode.faults.count(fault => not has_anchor(fault, track.records)))
+
+  var rows = List<List<Text>>(), unanchored_count = 0
+  rows.reserve(grouped.size)
+  for done, episode in grouped {
+    invariant 0 <= unanchored_count <= grouped[..done].sum(listed => listed.faults.size)
+
+    anchors = track.anchors(episode.faults)
+    unanchored_count += episode.faults.size - anchors.size
+    rows.push(episode_cells(episode, anchors, phrases))
+  }
+
+  EpisodeTable { rows, unanchored_count }
 }
 
-fn episode_cells(episode: Episode, track: Track, phrases: [Phrase]) -> List<Text> {
+// Takes the record of each of the episode's anchored faults.
+fn episode_cells(episode: Episode, anchors: [Record], phrases: [Phrase]) -> List<Text> {
   first = episode.first()
-  anchors = track.anchors(episode.faults)
   leading_cells(first, episode.severities(phrases).join("/"), phrases) + [
     "{episode.faults.size}",
     "{episode.faults.size - anchors.size}",
