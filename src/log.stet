@@ -117,7 +117,12 @@ pub fn ControllerLog.add_line(edit self, bytes: [u8], finder: Finder) {
   }
 
   // A damaged line is searched too, since it may still name a fault.
-  @mentions += parts.flat_map(part => mentions_in(part, line, finder))
+  for done, part in parts {
+    invariant @mentions
+      == old @mentions + parts[..done].flat_map(earlier => mentions_in(earlier, line, finder))
+
+    @mentions += mentions_in(part, line, finder)
+  }
 }
 
 type LineKind = record(Record) | event | damaged(Damage)

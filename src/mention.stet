@@ -46,20 +46,14 @@ pub fn mentions_in(text: Str, line: Int, finder: Finder) -> List<Mention> {
 
   (before_nul, rest) = text.cut(nul)
   (stamp, event) = split_time(before_nul)
-  timed = search(event, line, stamp, finder)
-  after_nul = rest else return timed
+  var mentions = search(event, line, stamp, finder)
+  after_nul = rest else return mentions
   prove parts == [before_nul.bytes] + after_nul.parts(0)
   prove parts[1..] == after_nul.parts(0)
-  timed + search_between_nuls(after_nul, line, finder)
-}
-
-fn search_between_nuls(text: Str, line: Int, finder: Finder) -> List<Mention> {
-  claim result == text.parts(0).flat_map(part => search(part, line, none, finder))
-
-  var mentions = List<Mention>()
-  for part in text.split(nul) {
+  for part in after_nul.split(nul) {
     invariant mentions + _rest.remaining().flat_map(left => search(left, line, none, finder))
-      == text.parts(0).flat_map(left => search(left, line, none, finder))
+      == search(event, line, stamp, finder)
+        + parts[1..].flat_map(left => search(left, line, none, finder))
 
     // A zeroed block makes an empty part for each of its bytes.
     if not part.is_empty() { mentions += search(part, line, none, finder) }
