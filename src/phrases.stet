@@ -105,25 +105,43 @@ fn read_rows(text: Str) -> List<(Int, CsvRow)> {
   rows
 }
 
-// Trims the columns' names and puts them in lower case. The CSV reader refuses any repeated name
-// but an empty one, so the repeats are emptied, unless they name one of a CsvRow's columns.
+// The CSV reader only takes the columns' names from the text itself, so this writes tidy ones in
+// place of the header. Each row stays on its own line, since messages name it by that.
 fn with_tidy_header(text: Str) -> Text {
   var reader = csv.reader(text, ',')
   if not reader.next() { return text }
 
+  // Only blank lines can come before the header, and a name in quotes may take several.
+  lines_above = reader.line - 1
+  header_lines = 1 + reader.row.join(",").count("\n")
+  new_top = "\n".repeat(lines_above) + csv_line(tidy_names(reader.row))
+  replace_first_lines(text, lines_above + header_lines, new_top)
+}
+
+// Trims the names and puts them in lower case. The CSV reader refuses any repeated name but an
+// empty one, so the repeats are emptied, unless they name one of a CsvRow's columns.
+fn tidy_names(header: [Text]) -> List<Text> {
   own_names = csv.column_names<CsvRow>()
-  var writer = csv.Writer.for_programs(','), seen = Set<Text>()
-  for cell in reader.row {
+  var names = List<Text>(), seen = Set<Text>()
+  for cell in header {
     name = cell.trim().lower_ascii()
-    writer.write_cell(if seen.has(name) and not own_names.has(name) { "" } else { name })
+    names.push(if seen.has(name) and not own_names.has(name) { "" } else { copy name })
     seen.add(name)
   }
 
-  writer.end_row()
+  names
+}
 
-  // Blank lines make up for any line breaks that the names have lost, so each row keeps its line.
-  last_line = reader.line + reader.row.join(",").count("\n")
-  top = "\n".repeat(reader.line - 1) + writer.take_text()
-  rows = text.split_n('\n', last_line + 1).get(last_line) else ""
-  top + "\n".repeat(last_line - top.count("\n")) + rows
+fn csv_line(cells: [Text]) -> Text {
+  var writer = csv.Writer.for_programs(',')
+  writer.write_row(cells)
+  writer.take_text()
+}
+
+// If the replacement has fewer lines, as when trimming took a line break from a name, blank ones
+// make up the number.
+fn replace_first_lines(text: Str, count: Size, replacement: Str) -> Text {
+  padding = "\n".repeat(count - replacement.count("\n"))
+  rest = text.split_n('\n', count + 1).get(count) else ""
+  "{replacement}{padding}{rest}"
 }

@@ -183,3 +183,9 @@ test "a repeated code, severity, phrase or counts_as is refused, however it's wr
     "two columns have the same name, on line 2"
   )
 }
+
+test replace_first_lines {
+  "a\nb\nc\n", 1, "x\n" => "x\nb\nc\n"
+  "a\nb\nc\n", 2, "x\n" => "x\n\nc\n"
+  "a\nb", 2, "x\n"      => "x\n\n"
+}
