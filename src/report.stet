@@ -297,6 +297,8 @@ fn episode_table(grouped: [Episode], track: Track, phrases: [Phrase]) -> Episode
   var rows = List<List<Text>>(), unanchored_count = 0
   rows.reserve(grouped.size)
   for done, episode in grouped {
+    invariant rows.size == done
+    invariant every at in 0..done { shows_episode(rows[at], grouped[at], track, phrases) }
     invariant 0 <= unanchored_count <= grouped[..done].sum(listed => listed.faults.size)
 
     anchors = track.anchors(episode.faults)
