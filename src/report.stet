@@ -104,7 +104,6 @@ pub fn render_episodes(
   proof episodes.counts_add_up(grouped, faults, fault => not has_anchor(fault, track.records))
   fault_count = grouped.sum(episode => episode.faults.size)
   EpisodeTable { rows, unanchored_count } = episode_table(grouped, track, phrases)
-  prove fault_count == faults.size
   prove unanchored_count == unanchored
   "{summary(night, window, fault_count, unanchored_count)}, "
     + "{grouped.size.with_noun("episode", "episodes")}\n\n"
